@@ -1,0 +1,42 @@
+// Points on the page. They're whole numbers, which go into the SVG unchanged, so the positions
+// that are checked for overlaps are exactly the ones that are drawn.
+import vectors { Vec2, vec2 }
+
+pub const units_per_pixel = 10
+
+// The page's edge, which keeps squared distances far from overflowing.
+pub const max_pixels = 100_000
+const max_units = max_pixels * units_per_pixel
+
+pub type Coordinate = Int where -max_units <= it <= max_units
+pub type Length = Int where 1 <= it <= max_units
+pub data Point { x: Coordinate, y: Coordinate }
+
+// Returns none if the position is off the page.
+pub fn Point.nearest(position: Vec2<F64>) -> Point? {
+  x = try position.x.round().to_int(-max_units, max_units)
+  y = try position.y.round().to_int(-max_units, max_units)
+  Point { x, y }
+}
+
+pub fn Point.vector(self) -> Vec2<F64> { vec2(F64(@x), F64(@y)) }
+
+// Two discs of one diameter overlap just when their centers are within that diameter. Discs that
+// only touch don't overlap.
+pub fn Point.is_within(self, distance: Length, other: Point) -> Bool {
+  across = @x - other.x
+  down = @y - other.y
+  across * across + down * down < distance * distance
+}
+
+test "discs that touch don't overlap" {
+  origin = Point { x: 0, y: 0 }
+  expect not origin.is_within(50, Point { x: 30, y: -40 })
+  expect origin.is_within(50, Point { x: 30, y: -39 })
+  expect origin.is_within(1, origin)
+}
+
+test "a position is rounded to the nearest point, if it's on the page" {
+  expect Point.nearest(vec2(1.4, -2.6)) == Point { x: 1, y: -3 }
+  expect Point.nearest(vec2(0.0, 1_000_001.0)) is none
+}

@@ -1,0 +1,91 @@
+// Reads a route file: some settings, a start, and then a line for each step.
+import ./geometry { Length, Point, max_pixels, units_per_pixel }
+
+const max_setting = 100_000
+
+pub type Amount = Int where 1 <= it <= max_setting
+
+pub data Settings {
+  fps: Amount = 25,
+  loop_frames: Amount = 50,
+  diameter: Length = 24 * units_per_pixel,
+  pixels_per_second: Amount = 100,
+}
+
+// The ways to get from one point to the next.
+pub type Way = walk | bend
+
+pub type Action = go(Way, Point) | wait(Amount)
+pub data Step { line: Int, action: Action }
+pub data Route { settings: Settings, start: Point, steps: List<Step> }
+
+// Something wrong in a route file. `line` is none if no one line is at fault.
+pub data Mistake { line: Int?, message: Text }
+
+type Setting = fps | loop | size | speed
+
+data Line { number: Int, word: Str, values: List<Str> }
+
+fn Line.mistake(self, message: Str) -> Mistake { Mistake { line: @number, message } }
+
+fn Line.amount(self) -> Amount {
+  if @values is [value] and value.to_int() is some(number) and Amount.of(number) is some(amount) {
+    return amount
+  }
+
+  fail @mistake("{@word} takes one whole number, from 1 to {max_setting}")
+}
+
+fn Line.point(self) -> Point {
+  if @values is [across, down]
+      and across.to_int() is some(x)
+      and -max_pixels <= x <= max_pixels
+      and down.to_int() is some(y)
+      and -max_pixels <= y <= max_pixels {
+    return Point { x: x * units_per_pixel, y: y * units_per_pixel }
+  }
+
+  fail @mistake("{@word} takes X and Y, as whole numbers from -{max_pixels} to {max_pixels}")
+}
+
+fn Line.action(self) -> Action {
+  if @word == "wait" { return :wait(@amount()) }
+  way = Way.from_name(@word) else fail @mistake("unknown word \"{@word}\"")
+  :go(way, @point())
+}
+
+fn Settings.set(edit self, setting: Setting, amount: Amount) {
+  match setting {
+    :fps => @fps = amount
+    :loop => @loop_frames = amount
+    :size => @diameter = amount * units_per_pixel
+    :speed => @pixels_per_second = amount
+  }
+}
+
+pub fn parse(text: Str) -> Route {
+  var settings = Settings {}, given = List<Setting>(), start: Point? = none, steps = List<Step>()
+  for index, content in text.trim_prefix("\u{feff}").lines() {
+    words = content.cut('#').0.words().list()
+    word = words.first() else continue
+    line = Line { number: index + 1, word, values: words[1..] }
+
+    if Setting.from_name(word) is some(setting) {
+      if given.has(setting) { fail line.mistake("{word} is set twice") }
+      given.push(setting)
+      settings.set(setting, line.amount())
+    } else if word == "start" {
+      if start is not none { fail line.mistake("a route has only one start") }
+      start = line.point()
+    } else {
+      steps.push(Step { line: line.number, action: line.action() })
+      if start is none { fail line.mistake("{word} has to come after the start") }
+    }
+  }
+
+  if start is some(point) and steps.any(step => step.action is :go(_, _)) {
+    return Route { settings, start: point, steps }
+  }
+
+  fail Mistake { line: none, message: "a route needs a start and somewhere to go" }
+}
