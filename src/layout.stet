@@ -1,0 +1,91 @@
+// Follows a route's steps, and works out the traveler's place for each frame.
+import vectors { Vec2, vec2 }
+import ./geometry { Point, units_per_pixel }
+import ./route { Mistake, Route, Settings, Way }
+import ./track { Track, Wait }
+
+pub data Layout {
+  settings: Settings,
+  track: Track,
+  wait_lines: List<Int> = [],  // The line of each of the track's waits.
+}
+
+// A straight line or a circular arc. `turn` is how far the heading changes along it, in radians.
+data Arc { from: Vec2<F64>, to: Vec2<F64>, turn: F64 }
+
+fn Arc.length(self) -> F64 {
+  chord = (@to - @from).length()
+  if @turn == 0.0 { chord } else { chord * (@turn / 2) / (@turn / 2).sin() }
+}
+
+fn Arc.position(self, fraction: F64) -> Vec2<F64> {
+  if @turn == 0.0 { return @from.mix(@to, fraction) }
+
+  // The chord to a point on the way is the whole chord, turned back and shortened.
+  half = @turn / 2
+  @from + rotated(@to - @from, half * (fraction - 1)) * ((half * fraction).sin() / half.sin())
+}
+
+fn Arc.final_heading(self) -> Vec2<F64> { rotated(@to - @from, @turn / 2) }
+
+fn rotated(vector: Vec2<F64>, angle: F64) -> Vec2<F64> {
+  vector.rotate(vec2(angle.cos(), angle.sin()))
+}
+
+// Returns the arc that a step follows. `heading` is none before the first step.
+fn arc_for(way: Way, from: Point, to: Point, heading: Vec2<F64>?, line: Int) -> Arc {
+  if from == to {
+    fail Mistake { line, message: "the traveler is already there" }
+  }
+
+  straight = Arc { from: from.vector(), to: to.vector(), turn: 0.0 }
+  if way is not :bend { return straight }
+
+  ahead = heading else fail Mistake { line, message: "a bend needs a step before it, to aim it" }
+  chord = straight.to - straight.from
+  angle = ahead.cross(chord).atan2(ahead.dot(chord))
+  if angle.abs() > 179.9.to_radians() {
+    fail Mistake { line, message: "a bend can't reach a point that's straight behind" }
+  }
+
+  Arc { ..straight, turn: 2 * angle }
+}
+
+// A step takes a whole number of frames, so that it ends exactly on its point.
+fn frames_to_cover(length: F64, settings: Settings) -> Size {
+  frames = length * F64(settings.fps) / F64(settings.pixels_per_second * units_per_pixel)
+  max(frames.round().to_int() else panic("an arc's length is finite"), 1)
+}
+
+fn Layout.last_place(self) -> Size { @track.points.size - 1 }
+
+fn Layout.follow(edit self, arc: Arc, line: Int) {
+  frames = frames_to_cover(arc.length(), @settings)
+  for frame in 1..=frames {
+    point = Point.nearest(arc.position(F64(frame) / F64(frames)))
+      else fail Mistake { line, message: "the bend swings off the page" }
+    @track.points.push(point)
+  }
+}
+
+pub fn lay_out(route: Route) -> Layout {
+  track = Track { diameter: route.settings.diameter, points: [route.start], waits: [] }
+  var layout = Layout { settings: route.settings, track }
+  var here = route.start, heading: Vec2<F64>? = none
+  for step in route.steps {
+    match step.action {
+      :wait(longest) => {
+        layout.track.waits.push(Wait { place: layout.last_place(), longest })
+        layout.wait_lines.push(step.line)
+      }
+      :go(way, target) => {
+        arc = arc_for(way, here, target, heading, step.line)
+        layout.follow(arc, step.line)
+        here = target
+        heading = arc.final_heading()
+      }
+    }
+  }
+
+  layout
+}

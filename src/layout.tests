@@ -1,0 +1,46 @@
+fn layout_of(text: Str) -> Layout { lay_out(route.parse(text)) }
+
+fn mistake_in(text: Str) -> Text {
+  _ = layout_of(text) catch e { return "{e.line else 0}: {e.message}" }
+  "no mistake"
+}
+
+test "a walk has a place for each frame, and a wait marks the place before it" {
+  layout = layout_of("start 0 0\nwalk 8 0\nwait 7\nwalk 8 -1")
+  expect layout.track.points.map(point => (point.x, point.y))
+    == [(0, 0), (40, 0), (80, 0), (80, -10)]
+  expect layout.track.waits == [Wait { place: 2, longest: 7 }]
+  expect layout.wait_lines == [3]
+}
+
+test "a bend carries on from the last heading, round a circle, at walking speed" {
+  side = each(-1, 1)
+  points = layout_of("start -4 0\nwalk 0 0\nbend 0 {side * 100}\nbend 0 0").track.points
+  center = vec2(0.0, F64(side * 500))
+  expect points.size == 2 + 2 * 39
+  expect points[20].x > 490 and points[60].x < -490
+  for place in 2..points.size {
+    expect ((points[place].vector() - center).length() - 500).abs() < 1
+    expect ((points[place].vector() - points[place - 1].vector()).length() - 40).abs() < 2
+  }
+}
+
+test "a bend to a point straight ahead is a walk" {
+  expect layout_of("start 0 0\nwalk 30 40\nbend 90 120").track
+    == layout_of("start 0 0\nwalk 30 40\nwalk 90 120").track
+}
+
+test "every bend ends exactly on its point" (x: i8, y: i8) {
+  if y == 0 { return }  // These points are in line with the walk, and have tests of their own.
+  points = layout_of("speed 2000\nstart -9 0\nwalk 0 0\nbend {x} {y}").track.points
+  expect points.last() == Point { x: Int(x) * 10, y: Int(y) * 10 }
+}
+
+test "refuses a step that can't be taken" {
+  expect mistake_in("start 5 5\nwalk 5 5") == "2: the traveler is already there"
+  expect mistake_in("start 0 0\nbend 5 5") == "2: a bend needs a step before it, to aim it"
+  expect mistake_in("start 0 0\nwalk 9 0\nbend 5 0")
+    == "3: a bend can't reach a point that's straight behind"
+  expect mistake_in("start 99990 0\nwalk 99999 0\nbend 99999 50")
+    == "3: the bend swings off the page"
+}
