@@ -68,16 +68,23 @@ fn Layout.follow(edit self, arc: Arc, line: Int) {
   }
 }
 
+fn Layout.add_wait(edit self, longest: Size, line: Int) {
+  place = @last_place()
+  if @track.waits.last()?.place == place {
+    fail Mistake { line, message: "there's already a wait here" }
+  }
+
+  @track.waits.push(Wait { place, longest })
+  @wait_lines.push(line)
+}
+
 pub fn lay_out(route: Route) -> Layout {
   track = Track { diameter: route.settings.diameter, points: [route.start], waits: [] }
   var layout = Layout { settings: route.settings, track }
   var here = route.start, heading: Vec2<F64>? = none
   for step in route.steps {
     match step.action {
-      :wait(longest) => {
-        layout.track.waits.push(Wait { place: layout.last_place(), longest })
-        layout.wait_lines.push(step.line)
-      }
+      :wait(longest) => layout.add_wait(longest, step.line)
       :go(way, target) => {
         arc = arc_for(way, here, target, heading, step.line)
         layout.follow(arc, step.line)

@@ -38,6 +38,7 @@ test "every bend ends exactly on its point" (x: i8, y: i8) {
 
 test "refuses a step that can't be taken" {
   expect mistake_in("start 5 5\nwalk 5 5") == "2: the traveler is already there"
+  expect mistake_in("start 0 0\nwait 1\nwait 2\nwalk 5 5") == "3: there's already a wait here"
   expect mistake_in("start 0 0\nbend 5 5") == "2: a bend needs a step before it, to aim it"
   expect mistake_in("start 0 0\nwalk 9 0\nbend 5 0")
     == "3: a bend can't reach a point that's straight behind"
