@@ -1,0 +1,111 @@
+// Looks for pauses that satisfy a list of either-or choices, and only gives up if there are none.
+//
+// A stage's delay is the sum of the pauses before it. The search doesn't try pauses one frame at a
+// time. It keeps the tightest known limit between every two delays, takes the earliest delays that
+// those limits allow, and then branches on a choice that they break.
+
+// Stage `to` is delayed by at most `most` frames more than stage `from`.
+pub data Limit { from: Size, to: Size, most: Int }
+
+// At least one of the two limits has to hold.
+pub data Choice { first: Limit, second: Limit }
+
+// `most[from][to]` is the tightest limit that follows from all those added so far.
+type Bounds { most: List<List<Int>> }
+
+fn Bounds.new(longest: [Size]) -> Bounds {
+  stages = longest.size + 1
+  most = List.filled_by(stages, from => {
+    List.filled_by(stages, to => if from <= to { longest[from..to].sum() } else { 0 })
+  })
+
+  Bounds { most }
+}
+
+fn Bounds.allows(self, limit: Limit) -> Bool { @most[limit.to][limit.from] + limit.most >= 0 }
+fn Bounds.implies(self, limit: Limit) -> Bool { @most[limit.from][limit.to] <= limit.most }
+
+// The limit has to be one that these bounds allow.
+fn Bounds.add(edit self, limit: Limit) {
+  onward = copy @most[limit.to]
+  for edit row in @most {
+    through = row[limit.from] + limit.most
+    if through >= row[limit.to] { continue }
+    for to in 0..row.size { row[to] = min(row[to], through + onward[to]) }
+  }
+}
+
+// The least delay that a stage can have. Every stage can have its least delay at once.
+fn Bounds.earliest(self, stage: Size) -> Int { -@most[stage][0] }
+
+// By how many frames the earliest delays break a limit. It's 0 or less if they keep it.
+fn Bounds.excess(self, limit: Limit) -> Int {
+  @earliest(limit.to) - @earliest(limit.from) - limit.most
+}
+
+fn Bounds.earliest_pauses(self) -> List<Size> {
+  List.filled_by(@most.size - 1, wait => @earliest(wait + 1) - @earliest(wait))
+}
+
+// `dead_ends` counts how often both sides of each choice have failed. Branching on the worst
+// choices first keeps a hopeless knot from being tried again for every way through the rest of the
+// route.
+type Search { choices: [Choice], dead_ends: List<Int> }
+
+// Takes the remaining side of every open choice that has only one. Returns the choices that are
+// still open, or none if one of them has no side left.
+fn Search.settle(self, edit bounds: Bounds, open: [Size]) -> List<Size>? {
+  var pending = copy open
+  loop {
+    var still_open = List<Size>(), has_tightened = false
+    for index in pending {
+      Choice { first, second } = @choices[index]
+      if bounds.implies(first) or bounds.implies(second) { continue }
+      if bounds.allows(first) and bounds.allows(second) {
+        still_open.push(index)
+      } else if bounds.allows(first) or bounds.allows(second) {
+        bounds.add(if bounds.allows(first) { first } else { second })
+        has_tightened = true
+      } else {
+        return none
+      }
+    }
+
+    if not has_tightened { return still_open }
+    pending = still_open
+  }
+}
+
+// Returns the open choice to branch on, or none if the earliest delays satisfy them all.
+fn Search.worst_broken(self, bounds: Bounds, open: [Size]) -> Size? {
+  broken = open.filter(index => {
+    bounds.excess(@choices[index].first) > 0 and bounds.excess(@choices[index].second) > 0
+  })
+
+  broken.max_by(index => @dead_ends[index])
+}
+
+fn Search.explore(edit self, take bounds: Bounds, open: [Size]) -> List<Size>? {
+  still_open = try @settle(edit bounds, open)
+  index = @worst_broken(bounds, still_open) else return bounds.earliest_pauses()
+  Choice { first, second } = @choices[index]
+
+  // The side that needs less waiting is tried first.
+  is_first_cheaper = bounds.excess(first) <= bounds.excess(second)
+  var cheaper = copy bounds
+  cheaper.add(if is_first_cheaper { first } else { second })
+  if @explore(cheaper, still_open) is some(pauses) { return pauses }
+
+  bounds.add(if is_first_cheaper { second } else { first })
+  if @explore(bounds, still_open) is some(pauses) { return pauses }
+
+  @dead_ends[index] += 1
+  none
+}
+
+// Returns a pause for each wait, up to its `longest`, or none if no such pauses satisfy the
+// choices.
+pub fn find_pauses(longest: [Size], choices: [Choice]) -> List<Size>? {
+  var search = Search { choices, dead_ends: List.filled(choices.size, 0) }
+  search.explore(Bounds.new(longest), List.filled_by(choices.size, index => index))
+}
