@@ -1,0 +1,27 @@
+// Finds the shortest loop, from the one that was asked for, in which permitted pauses keep all the
+// copies apart.
+import ./animation { Animation, LoopFrames }
+import ./crossings { Crossing, find_crossings }
+import ./search { Choice, find_pauses }
+import ./track { Track }
+
+fn pauses_for(track: Track, crossings: [Crossing], loop_frames: LoopFrames) -> List<Size>? {
+  // A copy that paused for a whole loop would be run into by the next, so there's no use trying.
+  longest = track.waits.map(wait => Size(min(wait.longest, loop_frames - 1)))
+  var choices = List<Choice>()
+  for crossing in crossings { choices.append(crossing.choices(loop_frames, longest)) }
+  find_pauses(longest, choices)
+}
+
+// This always ends, since a long enough loop has only one copy on the route at a time.
+pub fn fold(track: Track, asked: LoopFrames) -> Animation {
+  crossings = find_crossings(track)
+  var loop_frames = asked
+  loop {
+    if pauses_for(track, crossings, loop_frames) is some(pauses) {
+      return Animation.of(track, loop_frames, pauses) else panic("the search found bad pauses")
+    }
+
+    loop_frames += 1
+  }
+}

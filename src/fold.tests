@@ -1,0 +1,90 @@
+import random
+import ./geometry { Point }
+import ./layout
+import ./route
+import ./track { Wait }
+
+// A slow model, from the spec's words: send in copies, and look at every frame.
+fn model_works(track: Track, loop_frames: Int, pauses: [Size]) -> Bool {
+  var journey = List<Point>()
+  for place, point in track.points {
+    journey.push(point)
+    for k, wait in track.waits {
+      if wait.place == place { journey.grow_by(pauses[k], point) }
+    }
+  }
+
+  for frame in 0..journey.size {
+    var copies = List<Point>()
+    for sent in 0..=frame by loop_frames {
+      here = journey[frame - sent]
+      if copies.any(other => (other.vector() - here.vector()).length() < F64(track.diameter)) {
+        return false
+      }
+
+      copies.push(here)
+    }
+  }
+
+  true
+}
+
+// Tries every way to go on from the pauses that are chosen so far.
+fn model_can_work(track: Track, loop_frames: Int, chosen: List<Size>) -> Bool {
+  wait = track.waits.get(chosen.size) else return model_works(track, loop_frames, chosen)
+  for pause in 0..=wait.longest {
+    if model_can_work(track, loop_frames, chosen + [pause]) { return true }
+  }
+
+  false
+}
+
+// A short track that jumps about on a small page, so that it often meets itself.
+fn tangle(seed: u64) -> Track {
+  var rng = random.new(seed)
+  points = List.filled_by(1 + rng.below(16), _ => Point { x: rng.below(9), y: rng.below(9) })
+  var waits = List<Wait>()
+  for place in 0..points.size {
+    if waits.size < 4 and rng.below(3) == 0 { waits.push(Wait { place, longest: rng.below(5) }) }
+  }
+
+  Track { diameter: 1 + rng.below(3), points, waits }
+}
+
+test "takes the first loop in which any permitted pauses work" {
+  for seed in 0..1500 {
+    track = tangle(u64(seed))
+    asked = 1 + seed % 5
+    folded = fold(track, asked)
+    expect folded.loop_frames >= asked
+    expect model_works(track, folded.loop_frames, folded.pauses)
+    for k, wait in track.waits { expect folded.pauses[k] <= wait.longest }
+    for shorter in asked..folded.loop_frames { expect not model_can_work(track, shorter, []) }
+  }
+}
+
+fn fold_route(text: Str) -> (Int, List<Size>) {
+  laid_out = layout.lay_out(route.parse(text))
+  folded = fold(laid_out.track, laid_out.settings.loop_frames)
+  (folded.loop_frames, folded.pauses)
+}
+
+// The route crosses itself at right angles, 100 frames later.
+fn crossroads(wait: Str) -> Text {
+  "start 0 0\nwalk 200 0\nwalk 200 100\n{wait}\nwalk 100 100\nwalk 100 -100"
+}
+
+test "a crossing is settled by a pause if that's permitted, and else by a longer loop" {
+  expect fold_route(crossroads("wait 9")) == (50, [9])
+  expect fold_route(crossroads("wait 100000")) == (50, [9])
+  expect fold_route(crossroads("wait 8")) == (55, [0])
+  expect fold_route(crossroads("")) == (55, [])
+}
+
+test "copies on a straight road follow each other no closer than touching" {
+  expect fold_route("loop 1\nstart 0 0\nwalk 400 0") == (6, [])
+}
+
+test "a dead end has room for only one copy at a time" {
+  expect fold_route("start 0 0\nwalk 400 0\nwait 40\nwalk 0 0") == (201, [0])
+}
