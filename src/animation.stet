@@ -35,9 +35,12 @@ pub fn overlapping_ages(
   pairs
 }
 
-// Returns the ages of the copies that are on the route in a frame, the youngest first.
-pub fn Animation.ages_in(self, frame: Int) -> List<Size> {
-  youngest = frame.floor_mod(@loop_frames)
-  copies = (@journey.size - youngest).ceil_div(@loop_frames)
-  List.filled_by(copies, laps => youngest + laps * @loop_frames)
+// The most copies that are on the route at once.
+pub fn Animation.most_copies(self) -> Size { @journey.size.ceil_div(@loop_frames) }
+
+// Returns the age of the copy that set out `laps` loops before the newest one in a frame, or none
+// if it has finished.
+pub fn Animation.age_in(self, frame: Int, laps: Size) -> Size? {
+  age = frame.floor_mod(@loop_frames) + laps * @loop_frames
+  if age < @journey.size { age } else { none }
 }

@@ -7,6 +7,10 @@ fn knot() -> Track {
   Track { diameter: 10, points, waits: [Wait { place: 2, longest: 3 }] }
 }
 
+fn Animation.ages_in(self, frame: Int) -> List<Size> {
+  List.filled_by(@most_copies(), laps => @age_in(frame, laps)).filter_map(age => age)
+}
+
 test "a pause repeats its place, and nothing else changes" {
   expect Animation.of(knot(), 9, [2])?.journey == [0, 1, 2, 2, 2, 3, 4, 5]
 }

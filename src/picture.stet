@@ -1,0 +1,147 @@
+// Draws an animation as an SVG. Sprites are drawn at a scale where the traveler's diameter is 100.
+import ./animation { Animation }
+import ./geometry { Point, units_per_pixel }
+import ./reel { Reel, coordinates }
+import ./track { Track }
+
+const night = "#171a2e"
+const curb = "#454d7c"
+const paving = "#272c4b"
+const chalk = "#8f98cc"
+
+// A traveler changes color slowly along the route, which helps the eye to stay with one copy.
+const journey_colors: List<[Int; 3]> = [
+  [255, 224, 102],
+  [255, 150, 92],
+  [255, 110, 160],
+  [190, 140, 255],
+  [96, 190, 255],
+  [104, 232, 180],
+]
+
+const disc = "<circle r='47' stroke='{night}' stroke-width='6'/>"
+
+const eyes = """
+  <path d='M-15-6v6M15-6v6' stroke='#fff' stroke-width='25'/>
+  <path d='M-15-5v5M15-5v5' stroke='{night}' stroke-width='13'/>
+  """
+
+const wait_mark = """
+  <circle r='52' fill='{paving}' stroke='{chalk}' stroke-width='6'/>
+  <path d='M-13-18v36M13-18v36' stroke='{chalk}' stroke-width='12'/>
+  """
+
+// A copy appears and vanishes under a roof, so that nothing pops when the loop comes round.
+fn roof(color: Str) -> Text {
+  """
+    <rect x='-78' y='-78' width='156' height='156' rx='12' fill='{color}' stroke='{night}' stroke-width='8'/>
+    <path d='M0 0L74-74V74z' opacity='.2'/><path d='M0 0L74 74H-74z' opacity='.36'/>
+    <path d='M0 0L-74-74H74z' fill='#fff' opacity='.3'/>
+    """
+}
+
+fn color_at(track: Track, place: Size) -> Text {
+  steps = track.points.size
+  progress = place * (journey_colors.size - 1)
+  from = journey_colors[progress / steps]
+  to = journey_colors[progress / steps + 1]
+  channels = [0, 1, 2].map(c => (from[c] + (to[c] - from[c]) * (progress % steps) / steps).hex(2))
+  "#{channels.join("")}"
+}
+
+fn scaled(track: Track, sprite: Str) -> Text {
+  "<g transform='scale({F64(track.diameter) / 100})'>{sprite}</g>"
+}
+
+fn placed(track: Track, point: Point, sprite: Str) -> Text {
+  "<g transform='translate({coordinates(point)})'>{scaled(track, sprite)}</g>\n"
+}
+
+fn road(track: Track) -> Text {
+  size = track.diameter
+  points = track.points.map(point => coordinates(point)).join(" ")
+  """
+    <defs><polyline id='road' fill='none' points='{points}'/></defs>
+    <use href='#road' stroke='{curb}' stroke-width='{size * 14 / 10}'/>
+    <use href='#road' stroke='{paving}' stroke-width='{size * 12 / 10}'/>
+    <use href='#road' stroke='{curb}' stroke-width='{size / 10}' stroke-dasharray='0 {size / 2}'/>
+
+    """
+}
+
+// Where the face is turned: the way that the traveler is about to go.
+fn gaze(track: Track, place: Size) -> Text {
+  behind = track.points[max(place - 1, 0)]
+  ahead = track.points[min(place + 2, track.points.size - 1)]
+  toward = (ahead.vector() - behind.vector()).normalize_or_zero() * 14
+  "{toward.x.to_fixed(0)},{toward.y.to_fixed(0)}"
+}
+
+data Pose { place: Size, is_visible: Bool, is_pausing: Bool }
+
+fn pose_in(animation: Animation, frame: Int, laps: Size) -> Pose {
+  age = animation.age_in(frame, laps) else return Pose {
+    place: animation.track.points.size - 1,
+    is_visible: false,
+    is_pausing: false,
+  }
+
+  place = animation.journey[age]
+  Pose { place, is_visible: true, is_pausing: age > 0 and animation.journey[age - 1] == place }
+}
+
+// Draws the copy that set out `laps` loops ago. As the loop ends, the next lap's drawing takes it
+// over. All of it lies within the traveler's diameter.
+fn traveler(animation: Animation, reel: Reel, laps: Size) -> Text {
+  track = animation.track
+  poses = reel.frames.map(frame => pose_in(animation, frame, laps))
+  eyelids: List<Text> = poses.map(pose => if pose.is_pausing { "1,.3" } else { "1,1" })
+  gazes = poses.map(pose => gaze(track, pose.place))
+  colors = poses.map(pose => color_at(track, pose.place))
+  positions = poses.map(pose => coordinates(track.points[pose.place]))
+  visibility: List<Text> = poses.map(pose => if pose.is_visible { "visible" } else { "hidden" })
+
+  face = reel.moved(:translate, gazes, reel.moved(:scale, eyelids, eyes))
+  body = reel.styled("fill", colors, scaled(track, disc + face))
+  reel.styled("visibility", visibility, reel.moved(:translate, positions, body))
+}
+
+// Wraps the drawing in an SVG that's just large enough for the route, with a margin.
+fn page(track: Track, drawing: Str) -> Text {
+  margin = track.diameter * 2
+  var low = track.points[0], high = track.points[0]
+  for point in track.points {
+    low = Point { x: min(low.x, point.x), y: min(low.y, point.y) }
+    high = Point { x: max(high.x, point.x), y: max(high.y, point.y) }
+  }
+
+  (left, top) = (low.x - margin, low.y - margin)
+  width = (high.x + margin - left).round_up(units_per_pixel)
+  height = (high.y + margin - top).round_up(units_per_pixel)
+  size = "width='{width / units_per_pixel}' height='{height / units_per_pixel}'"
+  """
+    <svg xmlns='http://www.w3.org/2000/svg' {size} viewBox='{left} {top} {width} {height}'>
+    <rect x='{left}' y='{top}' width='{width}' height='{height}' fill='{night}'/>
+    <g stroke-linecap='round' stroke-linejoin='round'>
+    {drawing}</g></svg>
+
+    """
+}
+
+pub fn draw(animation: Animation, reel: Reel) -> Text {
+  track = animation.track
+  var drawing = road(track)
+  for wait in track.waits {
+    drawing += placed(track, track.points[wait.place], wait_mark)
+  }
+
+  for laps in 0..animation.most_copies() {
+    drawing += "<g class='traveler'>{traveler(animation, reel, laps)}</g>\n"
+  }
+
+  for place in [0, track.points.size - 1] {
+    drawing += placed(track, track.points[place], roof(color_at(track, place)))
+  }
+
+  page(track, drawing)
+}

@@ -1,0 +1,53 @@
+import ./fold
+import ./layout
+import ./route
+
+fn between(text: Str, opening: Str, closing: Str) -> Str {
+  rest = text.cut_text(opening).1 else panic("there's no {opening}")
+  rest.cut_text(closing).0
+}
+
+// Reads a group's value in one frame back out of the markup, as a player would.
+fn value_in(group: Str, first_value: Str, frame: Int) -> Text {
+  after_tag = group.cut('>').1 else panic("the tag isn't closed")
+  if not after_tag.starts_with("<animate") { return first_value }
+  values = between(after_tag, "values='", "'").split(';').list()
+  values[frame % values.size]
+}
+
+// Returns where the visible travelers are in one frame of an SVG.
+fn travelers_in(svg: Str, frame: Int) -> List<Text> {
+  var points = List<Text>()
+  for markup in svg.split_text("<g class='traveler'>").list()[1..] {
+    if value_in(markup, between(markup, "visibility='", "'"), frame) == "hidden" { continue }
+    mover = markup.cut_text("<g transform='translate(").1 else panic("the traveler has no place")
+    points.push(value_in(mover, mover.cut(')').0, frame))
+  }
+
+  points
+}
+
+test "each frame of the loop, and each still, shows every copy where its journey has it" {
+  text = "start 0 0\nwalk 200 0\nwalk 200 100\nwait 9\nwalk 100 100\nwalk 100 -100"
+  animation = fold.fold(layout.lay_out(route.parse(text)).track, each(50, 51, 200))
+  period = animation.loop_frames
+  svg = draw(animation, Reel.looping(period, 25))
+  for frame in 400..400 + 2 * period {
+    var expected = List<Text>()
+    for sent in 0..=frame by period {
+      if animation.journey.get(frame - sent) is some(place) {
+        expected.insert(0, coordinates(animation.track.points[place]))
+      }
+    }
+
+    expect travelers_in(svg, frame) == expected
+    if frame % 7 == 0 {
+      expect travelers_in(draw(animation, Reel.still(frame)), 0) == expected
+    }
+  }
+}
+
+test "the page fits the route, with a margin of two travelers" {
+  track = layout.lay_out(route.parse("size 10\nstart 5 0\nwalk -95 30")).track
+  expect page(track, "").contains("width='140' height='70' viewBox='-1150 -200 1400 700'")
+}
