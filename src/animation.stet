@@ -1,4 +1,5 @@
 // A journey folded into a loop. A new copy sets out in frame 0 of every loop, and always has.
+import ./geometry { Point }
 import ./track { Track }
 
 pub type LoopFrames = Size where it >= 1
@@ -43,4 +44,9 @@ pub fn Animation.most_copies(self) -> Size { @journey.size.ceil_div(@loop_frames
 pub fn Animation.age_in(self, frame: Int, laps: Size) -> Size? {
   age = frame.floor_mod(@loop_frames) + laps * @loop_frames
   if age < @journey.size { age } else { none }
+}
+
+// Returns where that copy is.
+pub fn Animation.point_in(self, frame: Int, laps: Size) -> Point? {
+  @track.points[@journey[try @age_in(frame, laps)]]
 }

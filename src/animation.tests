@@ -1,4 +1,3 @@
-import ./geometry { Point }
 import ./track { Wait }
 
 // Places 1 and 4 are the same point, and no others are close.

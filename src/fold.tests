@@ -1,7 +1,6 @@
 import random
 import ./geometry { Point }
-import ./layout
-import ./route
+import ./helpers
 import ./track { Wait }
 
 // A slow model, from the spec's words: send in copies, and look at every frame.
@@ -63,9 +62,8 @@ test "takes the first loop in which any permitted pauses work" {
   }
 }
 
-fn fold_route(text: Str) -> (Int, List<Size>) {
-  laid_out = layout.lay_out(route.parse(text))
-  folded = fold(laid_out.track, laid_out.settings.loop_frames)
+fn loop_and_pauses(text: Str) -> (Int, List<Size>) {
+  (_, folded) = helpers.fold_route(text)
   (folded.loop_frames, folded.pauses)
 }
 
@@ -75,16 +73,16 @@ fn crossroads(wait: Str) -> Text {
 }
 
 test "a crossing is settled by a pause if that's permitted, and else by a longer loop" {
-  expect fold_route(crossroads("wait 9")) == (50, [9])
-  expect fold_route(crossroads("wait 100000")) == (50, [9])
-  expect fold_route(crossroads("wait 8")) == (55, [0])
-  expect fold_route(crossroads("")) == (55, [])
+  expect loop_and_pauses(crossroads("wait 9")) == (50, [9])
+  expect loop_and_pauses(crossroads("wait 100000")) == (50, [9])
+  expect loop_and_pauses(crossroads("wait 8")) == (55, [0])
+  expect loop_and_pauses(crossroads("")) == (55, [])
 }
 
 test "copies on a straight road follow each other no closer than touching" {
-  expect fold_route("loop 1\nstart 0 0\nwalk 400 0") == (6, [])
+  expect loop_and_pauses("loop 1\nstart 0 0\nwalk 400 0") == (6, [])
 }
 
 test "a dead end has room for only one copy at a time" {
-  expect fold_route("start 0 0\nwalk 400 0\nwait 40\nwalk 0 0") == (201, [0])
+  expect loop_and_pauses("start 0 0\nwalk 400 0\nwait 40\nwalk 0 0") == (201, [0])
 }

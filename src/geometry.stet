@@ -9,7 +9,7 @@ pub const max_pixels = 100_000
 const max_units = max_pixels * units_per_pixel
 
 pub type Coordinate = Int where -max_units <= it <= max_units
-pub type Length = Int where 1 <= it <= max_units
+pub type Length = Int where 1 <= it <= 2 * max_units
 pub data Point { x: Coordinate, y: Coordinate }
 
 // Returns none if the position is off the page.
@@ -20,6 +20,9 @@ pub fn Point.nearest(position: Vec2<F64>) -> Point? {
 }
 
 pub fn Point.vector(self) -> Vec2<F64> { vec2(F64(@x), F64(@y)) }
+
+// In radians, clockwise from the right, since y runs down the page.
+pub fn angle_of(direction: Vec2<F64>) -> F64 { direction.y.atan2(direction.x) }
 
 // Two discs of one diameter overlap just when their centers are within that diameter. Discs that
 // only touch don't overlap.

@@ -1,6 +1,7 @@
 // Follows a route's steps, and works out the traveler's place for each frame.
 import vectors { Vec2, vec2 }
-import ./geometry { Point, units_per_pixel }
+import ./door { Door }
+import ./geometry { Point, angle_of, units_per_pixel }
 import ./route { Mistake, Route, Settings, Way }
 import ./track { Track, Wait }
 
@@ -8,6 +9,7 @@ pub data Layout {
   settings: Settings,
   track: Track,
   wait_lines: List<Int> = [],  // The line of each of the track's waits.
+  doors: List<Door> = [],
 }
 
 // A straight line or a circular arc. `turn` is how far the heading changes along it, in radians.
@@ -68,6 +70,15 @@ fn Layout.follow(edit self, arc: Arc, line: Int) {
   }
 }
 
+fn Layout.add_door(edit self, arc: Arc) {
+  @doors.push(Door {
+    center: Point.nearest(arc.position(0.5)) else panic("both ends are on the page"),
+    heading: angle_of(arc.final_heading()),
+    reach: @track.diameter * 12 / 10,
+    slide_frames: @settings.fps.ceil_div(5),
+  })
+}
+
 fn Layout.add_wait(edit self, longest: Size, line: Int) {
   place = @last_place()
   if @track.waits.last()?.place == place {
@@ -88,6 +99,7 @@ pub fn lay_out(route: Route) -> Layout {
       :go(way, target) => {
         arc = arc_for(way, here, target, heading, step.line)
         layout.follow(arc, step.line)
+        if way is :door { layout.add_door(arc) }
         here = target
         heading = arc.final_heading()
       }

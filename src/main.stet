@@ -42,7 +42,7 @@ fn run(options: Options) {
     Reel.looping(animation.loop_frames, laid_out.settings.fps)
   }
 
-  svg = picture.draw(animation, reel)
+  svg = picture.draw(laid_out, animation, reel)
   io.save_or_print(options.out?.path(), add => add(svg)) catch e {
     fail Failure.write_failed("{e}")
   }

@@ -1,6 +1,9 @@
 // Draws an animation as an SVG. Sprites are drawn at a scale where the traveler's diameter is 100.
+import math { pi }
 import ./animation { Animation }
+import ./door { Door }
 import ./geometry { Point, units_per_pixel }
+import ./layout { Layout }
 import ./reel { Reel, coordinates }
 import ./track { Track }
 
@@ -8,6 +11,9 @@ const night = "#171a2e"
 const curb = "#454d7c"
 const paving = "#272c4b"
 const chalk = "#8f98cc"
+const steel = "#e9edff"
+const go_light = "#5df2a0"
+const stop_light = "#ff5a68"
 
 // A traveler changes color slowly along the route, which helps the eye to stay with one copy.
 const journey_colors: List<[Int; 3]> = [
@@ -106,6 +112,25 @@ fn traveler(animation: Animation, reel: Reel, laps: Size) -> Text {
   reel.styled("visibility", visibility, reel.moved(:translate, positions, body))
 }
 
+fn degrees(radians: F64) -> Text { radians.to_degrees().to_fixed(1) }
+
+// Each leaf slides into its post, and the light on the post turns green once it's wide open.
+fn door_sprite(door: Door, animation: Animation, reel: Reel) -> Text {
+  openings = reel.frames.map(frame => door.opening_in(animation, frame))
+  lengths = openings.map(open => "1,{(1 - F64(open) / F64(door.slide_frames)).to_fixed(2)}")
+  lights: List<Text> =
+    openings.map(open => if open == door.slide_frames { go_light } else { stop_light })
+
+  leaf = reel.moved(:scale, lengths, "<rect x='-10' width='20' height='58' fill='{steel}'/>")
+  post = "<rect x='-26' y='-42' width='52' height='42' rx='9' fill='{steel}'/>"
+  light = reel.styled("fill", lights, "<circle cy='-21' r='13' stroke='{night}' stroke-width='5'/>")
+  [door.heading, door.heading + pi]
+    .map(angle => {
+      "<g transform='rotate({degrees(angle)}) translate(0,-60)'>{leaf}{post}{light}</g>"
+    })
+    .join("")
+}
+
 // Wraps the drawing in an SVG that's just large enough for the route, with a margin.
 fn page(track: Track, drawing: Str) -> Text {
   margin = track.diameter * 2
@@ -128,11 +153,15 @@ fn page(track: Track, drawing: Str) -> Text {
     """
 }
 
-pub fn draw(animation: Animation, reel: Reel) -> Text {
+pub fn draw(layout: Layout, animation: Animation, reel: Reel) -> Text {
   track = animation.track
   var drawing = road(track)
   for wait in track.waits {
     drawing += placed(track, track.points[wait.place], wait_mark)
+  }
+
+  for door in layout.doors {
+    drawing += placed(track, door.center, door_sprite(door, animation, reel))
   }
 
   for laps in 0..animation.most_copies() {

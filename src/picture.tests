@@ -1,6 +1,4 @@
-import ./fold
-import ./layout
-import ./route
+import ./helpers { fold_route }
 
 fn between(text: Str, opening: Str, closing: Str) -> Str {
   rest = text.cut_text(opening).1 else panic("there's no {opening}")
@@ -28,10 +26,10 @@ fn travelers_in(svg: Str, frame: Int) -> List<Text> {
 }
 
 test "each frame of the loop, and each still, shows every copy where its journey has it" {
-  text = "start 0 0\nwalk 200 0\nwalk 200 100\nwait 9\nwalk 100 100\nwalk 100 -100"
-  animation = fold.fold(layout.lay_out(route.parse(text)).track, each(50, 51, 200))
+  steps = "start 0 0\nwalk 200 0\ndoor 200 100\nwait 9\nwalk 100 100\nwalk 100 -100"
+  (laid_out, animation) = fold_route("loop {each(50, 51, 200)}\n{steps}")
   period = animation.loop_frames
-  svg = draw(animation, Reel.looping(period, 25))
+  svg = draw(laid_out, animation, Reel.looping(period, 25))
   for frame in 400..400 + 2 * period {
     var expected = List<Text>()
     for sent in 0..=frame by period {
@@ -42,12 +40,12 @@ test "each frame of the loop, and each still, shows every copy where its journey
 
     expect travelers_in(svg, frame) == expected
     if frame % 7 == 0 {
-      expect travelers_in(draw(animation, Reel.still(frame)), 0) == expected
+      expect travelers_in(draw(laid_out, animation, Reel.still(frame)), 0) == expected
     }
   }
 }
 
 test "the page fits the route, with a margin of two travelers" {
-  track = layout.lay_out(route.parse("size 10\nstart 5 0\nwalk -95 30")).track
+  track = fold_route("size 10\nstart 5 0\nwalk -95 30").0.track
   expect page(track, "").contains("width='140' height='70' viewBox='-1150 -200 1400 700'")
 }

@@ -13,7 +13,7 @@ pub data Settings {
 }
 
 // The ways to get from one point to the next.
-pub type Way = walk | bend
+pub type Way = walk | bend | door
 
 pub type Action = go(Way, Point) | wait(Amount)
 pub data Step { line: Int, action: Action }

@@ -1,0 +1,32 @@
+// A sliding door. It opens for any copy that comes near, from any side, so it never holds one up.
+import ./animation { Animation }
+import ./geometry { Length, Point }
+
+pub data Door {
+  center: Point,
+  heading: F64,        // The direction of the road through it, in radians.
+  reach: Length,       // A traveler whose center is this close could touch a leaf.
+  slide_frames: Size,  // How long it takes to open or close.
+}
+
+fn Door.is_needed(self, animation: Animation, frame: Int) -> Bool {
+  for laps in 0..animation.most_copies() {
+    if animation.point_in(frame, laps) is some(point) and point.is_within(@reach, @center) {
+      return true
+    }
+  }
+
+  false
+}
+
+// Returns how far open the door is, from 0 for shut to `slide_frames` for wide open.
+pub fn Door.opening_in(self, animation: Animation, frame: Int) -> Size {
+  now = frame.floor_mod(animation.loop_frames)
+  for away in 0..@slide_frames {
+    if @is_needed(animation, now - away) or @is_needed(animation, now + away) {
+      return @slide_frames - away
+    }
+  }
+
+  0
+}

@@ -1,0 +1,20 @@
+import ./helpers { fold_route }
+
+fn openings(text: Str) -> Text {
+  (laid_out, animation) = fold_route(text)
+  door = laid_out.doors[0]
+  List.filled_by(animation.loop_frames, frame => "{door.opening_in(animation, frame)}").join("")
+}
+
+test "a door slides open just before a copy comes, and shuts behind it" {
+  expect openings("size 10\nloop 30\nstart 0 0\ndoor 80 0") == "000012345555543210000000000000"
+}
+
+test "a door that's closing as the loop ends carries on as it starts" {
+  expect openings("size 10\nloop 20\nstart 0 0\ndoor 144 0") == "54321000000012345555"
+}
+
+test "a door opens again when the route comes back past it" {
+  text = "size 10\nloop 50\nstart 0 0\ndoor 80 0\nwalk 40 32\nwalk 40 -40"
+  expect openings(text) == "00001234555554321000000000000000000123455555432100"
+}
