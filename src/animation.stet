@@ -11,9 +11,11 @@ pub type Animation {
   pub readonly journey: List<Size>,  // The place of a copy of each age.
 }
 
-// Returns none if the pauses aren't permitted, or if two copies would overlap in some frame.
+// Returns none if the pauses aren't permitted, if a machine would be late, or if two copies would
+// overlap in some frame.
 pub fn Animation.of(track: Track, loop_frames: LoopFrames, pauses: [Size]) -> Animation? {
   if not track.permits(pauses) { return none }
+  if not track.holds.all(hold => track.is_ready_in_time(hold, pauses, loop_frames)) { return none }
   journey = track.journey(pauses)
   if not overlapping_ages(track, journey, loop_frames).is_empty() { return none }
   Animation { track, loop_frames, pauses, journey }

@@ -1,4 +1,4 @@
-import ./track { Wait }
+import ./track { Hold, Wait }
 
 // Places 1 and 4 are the same point, and no others are close.
 fn knot() -> Track {
@@ -24,6 +24,13 @@ test "a meeting several loops later is refused too" { expect Animation.of(knot()
 
 test "a pause of a whole loop is refused, as the next copy would walk into it" {
   expect overlapping_ages(knot(), knot().journey([2]), 2) == [(2, 4)]
+}
+
+test "a machine that would be late is refused, and a pause inside it counts" {
+  track = Track { ..knot(), holds: [Hold { first: 1, last: 2, reset_frames: 7 }] }
+  expect Animation.of(track, 9, [0]) is not none
+  expect Animation.of(track, 9, [1]) is none
+  expect Animation.of(track, 8, [0]) is none
 }
 
 test "pauses that weren't permitted are refused" {

@@ -1,18 +1,24 @@
 import random
 import ./geometry { Point }
 import ./helpers
-import ./track { Wait }
+import ./track { Hold, Wait }
 
 // A slow model, from the spec's words: send in copies, and look at every frame.
 fn model_works(track: Track, loop_frames: Int, pauses: [Size]) -> Bool {
-  var journey = List<Point>()
+  var journey = List<Point>(), busy_frames = track.holds.map(hold => Int(hold.reset_frames))
   for place, point in track.points {
-    journey.push(point)
+    var frames = 1
     for k, wait in track.waits {
-      if wait.place == place { journey.grow_by(pauses[k], point) }
+      if wait.place == place { frames += pauses[k] }
+    }
+
+    journey.grow_by(frames, point)
+    for k, hold in track.holds {
+      if hold.first <= place <= hold.last { busy_frames[k] += frames }
     }
   }
 
+  if busy_frames.any(frames => frames > loop_frames) { return false }
   for frame in 0..journey.size {
     var copies = List<Point>()
     for sent in 0..=frame by loop_frames {
@@ -47,7 +53,15 @@ fn tangle(seed: u64) -> Track {
     if waits.size < 4 and rng.below(3) == 0 { waits.push(Wait { place, longest: rng.below(5) }) }
   }
 
-  Track { diameter: 1 + rng.below(3), points, waits }
+  diameter = 1 + rng.below(3)
+  var holds = List<Hold>()
+  if rng.below(3) == 0 {
+    first = rng.below(points.size)
+    last = min(first + rng.below(3), points.size - 1)
+    holds.push(Hold { first, last, reset_frames: rng.below(3) })
+  }
+
+  Track { diameter, points, waits, holds }
 }
 
 test "takes the first loop in which any permitted pauses work" {

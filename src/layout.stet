@@ -1,15 +1,19 @@
 // Follows a route's steps, and works out the traveler's place for each frame.
+import math { pi }
 import vectors { Vec2, vec2 }
 import ./door { Door }
 import ./geometry { Point, angle_of, units_per_pixel }
+import ./lift { Lift }
 import ./route { Mistake, Route, Settings, Way }
-import ./track { Track, Wait }
+import ./track { Hold, Track, Wait }
 
 pub data Layout {
   settings: Settings,
   track: Track,
   wait_lines: List<Int> = [],  // The line of each of the track's waits.
+  hold_lines: List<Int> = [],  // The line of each of the track's holds.
   doors: List<Door> = [],
+  lifts: List<Lift> = [],
 }
 
 // A straight line or a circular arc. `turn` is how far the heading changes along it, in radians.
@@ -61,13 +65,25 @@ fn frames_to_cover(length: F64, settings: Settings) -> Size {
 
 fn Layout.last_place(self) -> Size { @track.points.size - 1 }
 
-fn Layout.follow(edit self, arc: Arc, line: Int) {
-  frames = frames_to_cover(arc.length(), @settings)
+// A step that has been laid out, from the place `first` to the place `last`.
+data Leg { way: Way, arc: Arc, line: Int, first: Size, last: Size }
+
+fn Leg.obstructed(self) -> Mistake {
+  Mistake { line: @line, message: "another part of the route runs through this {@way.name}" }
+}
+
+fn Layout.follow(edit self, way: Way, arc: Arc, line: Int) -> Leg {
+  first = @last_place()
+  frames = frames_to_cover(arc.length() / way.pace, @settings)
   for frame in 1..=frames {
-    point = Point.nearest(arc.position(F64(frame) / F64(frames)))
+    time = F64(frame) / F64(frames)
+    fraction = if way is :lift { (1 - (time * pi).cos()) / 2 } else { time }  // A lift eases.
+    point = Point.nearest(arc.position(fraction))
       else fail Mistake { line, message: "the bend swings off the page" }
     @track.points.push(point)
   }
+
+  Leg { way, arc, line, first, last: @last_place() }
 }
 
 fn Layout.add_door(edit self, arc: Arc) {
@@ -77,6 +93,45 @@ fn Layout.add_door(edit self, arc: Arc) {
     reach: @track.diameter * 12 / 10,
     slide_frames: @settings.fps.ceil_div(5),
   })
+}
+
+fn distance_to_line(point: Point, line: Arc) -> F64 {
+  along = line.to - line.from
+  fraction = (point.vector() - line.from).dot(along) / along.length_squared()
+  (point.vector() - line.position(fraction.clamp(0, 1))).length()
+}
+
+// Gives a machine the run of places that are within its reach, which has to be the only such run.
+fn Layout.add_hold(
+  edit self,
+  leg: Leg,
+  is_in_reach: fn(Point) -> Bool,
+  reset_frames: Size,
+) -> Hold {
+  first = @track.points.find_where(point => is_in_reach(point)) else panic("the leg is in reach")
+  last =
+    @track.points.find_last_where(point => is_in_reach(point)) else panic("the leg is in reach")
+  if not @track.points[first..=last].all(point => is_in_reach(point)) { fail leg.obstructed() }
+
+  hold = Hold { first, last, reset_frames }
+  @track.holds.push(hold)
+  @hold_lines.push(leg.line)
+  hold
+}
+
+fn Layout.add_lift(edit self, leg: Leg) {
+  reach = F64(@track.diameter) * 1.25
+  hold = @add_hold(leg, point => distance_to_line(point, leg.arc) < reach, leg.last - leg.first)
+
+  // The steps on and off have to stay near the shaft's ends, and not run along it.
+  for place in hold.first..=hold.last {
+    nearest_ride = @track.points[place.clamp(leg.first, leg.last)]
+    if not @track.points[place].is_within(2 * @track.diameter, nearest_ride) {
+      fail leg.obstructed()
+    }
+  }
+
+  @lifts.push(Lift { boarding: leg.first, landing: leg.last, hold })
 }
 
 fn Layout.add_wait(edit self, longest: Size, line: Int) {
@@ -92,17 +147,25 @@ fn Layout.add_wait(edit self, longest: Size, line: Int) {
 pub fn lay_out(route: Route) -> Layout {
   track = Track { diameter: route.settings.diameter, points: [route.start], waits: [] }
   var layout = Layout { settings: route.settings, track }
-  var here = route.start, heading: Vec2<F64>? = none
+  var here = route.start, heading: Vec2<F64>? = none, legs = List<Leg>()
   for step in route.steps {
     match step.action {
       :wait(longest) => layout.add_wait(longest, step.line)
       :go(way, target) => {
         arc = arc_for(way, here, target, heading, step.line)
-        layout.follow(arc, step.line)
-        if way is :door { layout.add_door(arc) }
+        legs.push(layout.follow(way, arc, step.line))
         here = target
         heading = arc.final_heading()
       }
+    }
+  }
+
+  // These come last, because a machine has to be clear of the later steps too.
+  for leg in legs {
+    match leg.way {
+      :walk | :bend => {}
+      :door => layout.add_door(leg.arc)
+      :lift => layout.add_lift(leg)
     }
   }
 

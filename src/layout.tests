@@ -45,3 +45,15 @@ test "refuses a step that can't be taken" {
   expect mistake_in("start 99990 0\nwalk 99999 0\nbend 99999 50")
     == "3: the bend swings off the page"
 }
+
+test "refuses a route that runs through a lift's shaft, before or after the ride" {
+  expect mistake_in("start 0 0\nlift 0 200\nwalk 90 100\nwalk -90 100")
+    == "2: another part of the route runs through this lift"
+  expect mistake_in("start -90 100\nwalk 90 100\nwalk 0 200\nlift 0 0")
+    == "4: another part of the route runs through this lift"
+}
+
+test "refuses a route that turns back along a lift's shaft" {
+  expect mistake_in("start 0 0\nlift 0 200\n{each("walk", "lift")} 0 -50")
+    == "2: another part of the route runs through this lift"
+}

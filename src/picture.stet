@@ -2,8 +2,9 @@
 import math { pi }
 import ./animation { Animation }
 import ./door { Door }
-import ./geometry { Point, units_per_pixel }
+import ./geometry { Point, angle_of, units_per_pixel }
 import ./layout { Layout }
+import ./lift { Lift }
 import ./reel { Reel, coordinates }
 import ./track { Track }
 
@@ -12,6 +13,7 @@ const curb = "#454d7c"
 const paving = "#272c4b"
 const chalk = "#8f98cc"
 const steel = "#e9edff"
+const brass = "#d9a94e"
 const go_light = "#5df2a0"
 const stop_light = "#ff5a68"
 
@@ -35,6 +37,11 @@ const eyes = """
 const wait_mark = """
   <circle r='52' fill='{paving}' stroke='{chalk}' stroke-width='6'/>
   <path d='M-13-18v36M13-18v36' stroke='{chalk}' stroke-width='12'/>
+  """
+
+const lift_car = """
+  <rect x='-66' y='-66' width='132' height='132' rx='20' fill='#4a4030' stroke='{brass}' stroke-width='12'/>
+  <path d='M-34-34L34 34M34-34L-34 34' stroke='{brass}' stroke-width='6' opacity='.5'/>
   """
 
 // A copy appears and vanishes under a roof, so that nothing pops when the loop comes round.
@@ -131,6 +138,26 @@ fn door_sprite(door: Door, animation: Animation, reel: Reel) -> Text {
     .join("")
 }
 
+// The shaft covers the road, so that the car is plainly the only way across.
+fn shaft(track: Track, lift: Lift) -> Text {
+  from = track.points[lift.boarding]
+  along = track.points[lift.landing].vector() - from.vector()
+  length = along.length() * 100 / F64(track.diameter)
+  placed(track, from, """
+    <g transform='rotate({degrees(angle_of(along))})'>
+    <rect x='-76' y='-76' width='{(length + 152).to_fixed(0)}' height='152' rx='26' fill='#0c0e1c' stroke='{curb}' stroke-width='8'/>
+    <path d='M0-36h{length.to_fixed(0)}M0 36h{length.to_fixed(0)}' stroke='{brass}' stroke-width='7' opacity='.55'/></g>
+    """)
+}
+
+fn moving_car(lift: Lift, animation: Animation, reel: Reel) -> Text {
+  track = animation.track
+  along = track.points[lift.landing].vector() - track.points[lift.boarding].vector()
+  car = scaled(track, "<g transform='rotate({degrees(angle_of(along))})'>{lift_car}</g>")
+  positions = reel.frames.map(frame => coordinates(track.points[lift.car_in(animation, frame)]))
+  reel.moved(:translate, positions, car)
+}
+
 // Wraps the drawing in an SVG that's just large enough for the route, with a margin.
 fn page(track: Track, drawing: Str) -> Text {
   margin = track.diameter * 2
@@ -160,6 +187,8 @@ pub fn draw(layout: Layout, animation: Animation, reel: Reel) -> Text {
     drawing += placed(track, track.points[wait.place], wait_mark)
   }
 
+  for lift in layout.lifts { drawing += shaft(track, lift) }
+  for lift in layout.lifts { drawing += moving_car(lift, animation, reel) }
   for door in layout.doors {
     drawing += placed(track, door.center, door_sprite(door, animation, reel))
   }

@@ -12,8 +12,13 @@ pub data Settings {
   pixels_per_second: Amount = 100,
 }
 
-// The ways to get from one point to the next.
-pub type Way = walk | bend | door
+// The ways to get from one point to the next. `pace` is the speed, as a multiple of a walk's.
+pub table Way | pace: F64 {
+  walk        | 1.0
+  bend        | 1.0
+  door        | 1.0
+  lift        | 2.0
+}
 
 pub type Action = go(Way, Point) | wait(Amount)
 pub data Step { line: Int, action: Action }
