@@ -1,6 +1,6 @@
 // A journey folded into a loop. A new copy sets out in frame 0 of every loop, and always has.
 import ./geometry { Point }
-import ./track { Track }
+import ./track { Hold, Track }
 
 pub type LoopFrames = Size where it >= 1
 
@@ -51,4 +51,16 @@ pub fn Animation.age_in(self, frame: Int, laps: Size) -> Size? {
 // Returns where that copy is.
 pub fn Animation.point_in(self, frame: Int, laps: Size) -> Point? {
   @track.points[@journey[try @age_in(frame, laps)]]
+}
+
+// Returns the age of the copy that most recently entered a machine.
+pub fn Animation.latest_age_at(self, hold: Hold, frame: Int) -> Size {
+  entered = @track.arrival(@pauses, hold.first)
+  entered + (frame.floor_mod(@loop_frames) - entered).floor_mod(@loop_frames)
+}
+
+// Returns the place of the copy that's in a machine, or none if it's empty.
+pub fn Animation.place_in_hold(self, hold: Hold, frame: Int) -> Size? {
+  age = @latest_age_at(hold, frame)
+  if age < @track.arrival(@pauses, hold.last + 1) { @journey[age] } else { none }
 }

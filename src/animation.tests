@@ -1,4 +1,4 @@
-import ./track { Hold, Wait }
+import ./track { Wait }
 
 // Places 1 and 4 are the same point, and no others are close.
 fn knot() -> Track {

@@ -6,6 +6,7 @@ import ./geometry { Point, angle_of, units_per_pixel }
 import ./lift { Lift }
 import ./route { Mistake, Route, Settings, Way }
 import ./track { Hold, Track, Wait }
+import ./turnstile { Turnstile }
 
 pub data Layout {
   settings: Settings,
@@ -14,6 +15,7 @@ pub data Layout {
   hold_lines: List<Int> = [],  // The line of each of the track's holds.
   doors: List<Door> = [],
   lifts: List<Lift> = [],
+  turnstiles: List<Turnstile> = [],
 }
 
 // A straight line or a circular arc. `turn` is how far the heading changes along it, in radians.
@@ -74,7 +76,8 @@ fn Leg.obstructed(self) -> Mistake {
 
 fn Layout.follow(edit self, way: Way, arc: Arc, line: Int) -> Leg {
   first = @last_place()
-  frames = frames_to_cover(arc.length() / way.pace, @settings)
+  var frames = frames_to_cover(arc.length() / way.pace, @settings)
+  if way is :turnstile { frames = frames.round_up(2) }  // So that one place is in the middle.
   for frame in 1..=frames {
     time = F64(frame) / F64(frames)
     fraction = if way is :lift { (1 - (time * pi).cos()) / 2 } else { time }  // A lift eases.
@@ -134,6 +137,22 @@ fn Layout.add_lift(edit self, leg: Leg) {
   @lifts.push(Lift { boarding: leg.first, landing: leg.last, hold })
 }
 
+fn Layout.add_turnstile(edit self, leg: Leg) {
+  diameter = F64(@track.diameter)
+  least = turnstile.least_road * @track.diameter
+  if leg.arc.length() < F64(least) {
+    fail Mistake {
+      line: leg.line,
+      message: "a turnstile needs {least / units_per_pixel} pixels of road",
+    }
+  }
+
+  ahead = leg.arc.final_heading().normalize() else panic("a step has some length")
+  hub = leg.arc.position(0.5) + rotated(ahead, -pi / 2) * (turnstile.hub_offset * diameter)
+  hold = @add_hold(leg, point => (point.vector() - hub).length() < turnstile.reach * diameter, 0)
+  @turnstiles.push(Turnstile { middle: (leg.first + leg.last) / 2, ahead, hold })
+}
+
 fn Layout.add_wait(edit self, longest: Size, line: Int) {
   place = @last_place()
   if @track.waits.last()?.place == place {
@@ -166,6 +185,7 @@ pub fn lay_out(route: Route) -> Layout {
       :walk | :bend => {}
       :door => layout.add_door(leg.arc)
       :lift => layout.add_lift(leg)
+      :turnstile => layout.add_turnstile(leg)
     }
   }
 

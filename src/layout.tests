@@ -57,3 +57,10 @@ test "refuses a route that turns back along a lift's shaft" {
   expect mistake_in("start 0 0\nlift 0 200\n{each("walk", "lift")} 0 -50")
     == "2: another part of the route runs through this lift"
 }
+
+test "refuses a turnstile with too little road, or with the route through its rotor" {
+  expect mistake_in("start 0 0\nturnstile 71 0") == "2: a turnstile needs 72 pixels of road"
+  expect mistake_in("start 0 0\nturnstile 72 0\nwalk 72 40\nwalk 0 40") == "no mistake"
+  expect mistake_in("start 0 0\nturnstile 72 0\nwalk 72 -40\nwalk 0 -40")
+    == "2: another part of the route runs through this turnstile"
+}

@@ -8,15 +8,11 @@ pub data Lift { boarding: Size, landing: Size, hold: Hold }
 
 // Returns the place on the ride where the car is.
 pub fn Lift.car_in(self, animation: Animation, frame: Int) -> Size {
-  entered = animation.track.arrival(animation.pauses, @hold.first)
-  gone = animation.track.arrival(animation.pauses, @hold.last + 1)
-
-  // This is the age of the copy that entered most recently.
-  age = entered
-    + (frame.floor_mod(animation.loop_frames) - entered).floor_mod(animation.loop_frames)
-  if age < gone {
-    animation.journey[age].clamp(@boarding, @landing)
-  } else {
-    max(@landing - (age - gone + 1), @boarding)
+  if animation.place_in_hold(@hold, frame) is some(place) {
+    return place.clamp(@boarding, @landing)
   }
+
+  gone = animation.track.arrival(animation.pauses, @hold.last + 1)
+  frames_back = animation.latest_age_at(@hold, frame) - gone + 1
+  max(@landing - frames_back, @boarding)
 }

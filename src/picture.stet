@@ -7,6 +7,7 @@ import ./layout { Layout }
 import ./lift { Lift }
 import ./reel { Reel, coordinates }
 import ./track { Track }
+import ./turnstile { Turnstile }
 
 const night = "#171a2e"
 const curb = "#454d7c"
@@ -158,6 +159,19 @@ fn moving_car(lift: Lift, animation: Animation, reel: Reel) -> Text {
   reel.moved(:translate, positions, car)
 }
 
+fn turnstile_sprite(stile: Turnstile, animation: Animation, reel: Reel) -> Text {
+  tip = (turnstile.arm_length * 100 - 6).to_fixed(0)  // The round cap adds the other 6.
+  arms = [0, 120, 240].map(angle => "<path d='M0 0v{tip}' transform='rotate({angle})'/>").join("")
+  turns = reel.frames.map(frame => degrees(-stile.turn_in(animation, frame)))
+  offset = (turnstile.hub_offset * 100).to_fixed(0)
+  """
+    <g transform='rotate({degrees(angle_of(stile.ahead))}) translate(0,-{offset})'>
+    <circle r='{tip}' fill='{chalk}' fill-opacity='.16' stroke='{curb}' stroke-width='5'/>
+    <g stroke='{steel}' stroke-width='12'>{reel.moved(:rotate, turns, arms)}</g>
+    <circle r='19' fill='{brass}'/></g>
+    """
+}
+
 // Wraps the drawing in an SVG that's just large enough for the route, with a margin.
 fn page(track: Track, drawing: Str) -> Text {
   margin = track.diameter * 2
@@ -191,6 +205,10 @@ pub fn draw(layout: Layout, animation: Animation, reel: Reel) -> Text {
   for lift in layout.lifts { drawing += moving_car(lift, animation, reel) }
   for door in layout.doors {
     drawing += placed(track, door.center, door_sprite(door, animation, reel))
+  }
+
+  for stile in layout.turnstiles {
+    drawing += placed(track, track.points[stile.middle], turnstile_sprite(stile, animation, reel))
   }
 
   for laps in 0..animation.most_copies() {

@@ -18,6 +18,7 @@ pub table Way | pace: F64 {
   bend        | 1.0
   door        | 1.0
   lift        | 2.0
+  turnstile   | 0.7
 }
 
 pub type Action = go(Way, Point) | wait(Amount)

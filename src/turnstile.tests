@@ -1,0 +1,31 @@
+import vectors { vec2 }
+import ./helpers { fold_route }
+
+test "each copy turns the rotor forward by a third" {
+  (laid_out, animation) = fold_route("start 0 0\nturnstile 100 0")
+  turns = List.filled_by(50, frame => laid_out.turnstiles[0].turn_in(animation, frame))
+  expect turns[0] == 0.0 and turns[49] == 0.0
+  last = turns.find_last_where(turn => turn > 0) else panic("it never turned")
+  expect every frame in 0..last { turns[frame] <= turns[frame + 1] }
+  expect (turns[last].to_degrees() - 120).abs() < 0.001
+}
+
+test "no arm ever cuts through a copy, even in the shortest loop" {
+  settings = "size 20\nloop {each(1, 50)}\nspeed {each(30, 100, 5000)}"
+  (laid_out, animation) =
+    fold_route("{settings}\nstart -90 0\nwalk -30 0\nturnstile 30 0\nwalk 90 0")
+  hub = vec2(0.0, -140.0)
+  for frame in 0..animation.loop_frames {
+    turn = laid_out.turnstiles[0].turn_in(animation, frame)
+    for laps in 0..animation.most_copies() {
+      point = animation.point_in(frame, laps) else continue
+      for arm in 0..3 {
+        angle = turn + F64(arm) * 2 * pi / 3
+        for length in 0..=220 by 10 {
+          on_arm = hub + vec2(angle.sin(), angle.cos()) * F64(length)
+          expect (on_arm - point.vector()).length() >= 100
+        }
+      }
+    }
+  }
+}
