@@ -11,6 +11,7 @@ import ./turnstile { Turnstile }
 pub data Layout {
   settings: Settings,
   track: Track,
+  point_lines: List<Int>,      // The line of the step that leads to each of the track's points.
   wait_lines: List<Int> = [],  // The line of each of the track's waits.
   hold_lines: List<Int> = [],  // The line of each of the track's holds.
   doors: List<Door> = [],
@@ -84,6 +85,7 @@ fn Layout.follow(edit self, way: Way, arc: Arc, line: Int) -> Leg {
     point = Point.nearest(arc.position(fraction))
       else fail Mistake { line, message: "the bend swings off the page" }
     @track.points.push(point)
+    @point_lines.push(line)
   }
 
   Leg { way, arc, line, first, last: @last_place() }
@@ -165,7 +167,7 @@ fn Layout.add_wait(edit self, longest: Size, line: Int) {
 
 pub fn lay_out(route: Route) -> Layout {
   track = Track { diameter: route.settings.diameter, points: [route.start], waits: [] }
-  var layout = Layout { settings: route.settings, track }
+  var layout = Layout { settings: route.settings, track, point_lines: [route.start_line] }
   var here = route.start, heading: Vec2<F64>? = none, legs = List<Leg>()
   for step in route.steps {
     match step.action {

@@ -6,6 +6,7 @@ import ./fold
 import ./layout
 import ./picture
 import ./reel { Reel }
+import ./report
 import ./route { Mistake }
 
 // Folds one long journey into a short seamless loop, and writes it as an animated SVG.
@@ -46,6 +47,8 @@ fn run(options: Options) {
   io.save_or_print(options.out?.path(), add => add(svg)) catch e {
     fail Failure.write_failed("{e}")
   }
+
+  io.print_error(report.describe(laid_out, animation))
 }
 
 // Prints the message on standard error, with any control characters escaped, and returns the code.

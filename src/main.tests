@@ -16,6 +16,7 @@ test "prints or saves the same SVG, from a file or from standard input" with sce
     printed = run_command("in")
     expect printed.exit_code == 0
     expect printed.stdout.starts_with("<svg ") and printed.stdout.contains("dur='2s'")
+    expect printed.stderr.starts_with("Loop: 50 frames (2.00 s), as asked\n")
     expect run_command("-", input: crossroads) == printed
     expect run_command("in -o out.svg") == CommandResult { ..printed, stdout: "" }
     expect read_file("out.svg") == printed.stdout

@@ -23,7 +23,7 @@ pub table Way | pace: F64 {
 
 pub type Action = go(Way, Point) | wait(Amount)
 pub data Step { line: Int, action: Action }
-pub data Route { settings: Settings, start: Point, steps: List<Step> }
+pub data Route { settings: Settings, start: Point, start_line: Int, steps: List<Step> }
 
 // Something wrong in a route file. `line` is none if no one line is at fault.
 pub data Mistake { line: Int?, message: Text }
@@ -70,7 +70,10 @@ fn Settings.set(edit self, setting: Setting, amount: Amount) {
 }
 
 pub fn parse(text: Str) -> Route {
-  var settings = Settings {}, given = List<Setting>(), start: Point? = none, steps = List<Step>()
+  var settings = Settings {}
+  var given = List<Setting>()
+  var start: (Point, Int)? = none
+  var steps = List<Step>()
   for index, content in text.trim_prefix("\u{feff}").lines() {
     words = content.cut('#').0.words().list()
     word = words.first() else continue
@@ -82,15 +85,15 @@ pub fn parse(text: Str) -> Route {
       settings.set(setting, line.amount())
     } else if word == "start" {
       if start is not none { fail line.mistake("a route has only one start") }
-      start = line.point()
+      start = (line.point(), line.number)
     } else {
       steps.push(Step { line: line.number, action: line.action() })
       if start is none { fail line.mistake("{word} has to come after the start") }
     }
   }
 
-  if start is some(point) and steps.any(step => step.action is :go(_, _)) {
-    return Route { settings, start: point, steps }
+  if start is some((point, start_line)) and steps.any(step => step.action is :go(_, _)) {
+    return Route { settings, start: point, start_line, steps }
   }
 
   fail Mistake { line: none, message: "a route needs a start and somewhere to go" }

@@ -1,0 +1,34 @@
+import ./helpers { fold_route }
+
+fn report_for(text: Str) -> Text {
+  (laid_out, animation) = fold_route(text)
+  describe(laid_out, animation)
+}
+
+test "a clear road needs no more than two lines" {
+  expect report_for("start 0 0\nwait 5\nwalk 96 0") == """
+    Loop: 50 frames (2.00 s), as asked
+    Journey: 25 frames (1.00 s), with up to 1 copy at once
+    """
+}
+
+test "names the lines that would meet, and the pause that parts them" {
+  expect report_for("start 0 0\nwalk 200 0\nwalk 200 100\nwait 9\nwalk 100 100\nwalk 100 -100")
+    == """
+      Loop: 50 frames (2.00 s), as asked
+      Journey: 160 frames (6.40 s), with up to 4 copies at once
+      In 50 frames, with no pauses:
+        line 6 would meet line 2, near 100 16
+      Pauses:
+        line 4: 9 frames
+      """
+}
+
+test "names a machine that's too slow for the loop" {
+  expect report_for("start 0 0\nlift 0 208") == """
+    Loop: 53 frames (2.12 s), since no permitted pauses work in 50 to 52
+    Journey: 27 frames (1.08 s), with up to 1 copy at once
+    In 50 frames, with no pauses:
+      line 2 needs 53 frames for each copy
+    """
+}
