@@ -156,7 +156,7 @@ fn moving_car(lift: Lift, animation: Animation, reel: Reel) -> Text {
   along = track.points[lift.landing].vector() - track.points[lift.boarding].vector()
   car = scaled(track, "<g transform='rotate({degrees(angle_of(along))})'>{lift_car}</g>")
   positions = reel.frames.map(frame => coordinates(track.points[lift.car_in(animation, frame)]))
-  reel.moved(:translate, positions, car)
+  "<g class='car'>{reel.moved(:translate, positions, car)}</g>\n"
 }
 
 fn turnstile_sprite(stile: Turnstile, animation: Animation, reel: Reel) -> Text {

@@ -1,0 +1,90 @@
+#!/usr/bin/env python3
+# Plays the built program's SVGs frame by frame, from nothing but their XML, at their real size.
+import itertools, math, os, pathlib, subprocess
+from xml.etree import ElementTree
+
+SVG = "{http://www.w3.org/2000/svg}"
+
+
+def values(group, first, frames):
+    """Returns a group's value in each frame."""
+    for child in group:
+        if "values" in child.attrib:
+            return child.get("values").split(";")
+    return [first] * frames
+
+
+def point(text):
+    return tuple(map(int, text.split(",")))
+
+
+def positions(group, frames):
+    first = group.get("transform").removeprefix("translate(").removesuffix(")")
+    return [point(text) for text in values(group, first, frames)]
+
+
+def play(route, frames, diameter, lifts):
+    """Checks a route's picture, and returns the length of its journey in frames."""
+    done = subprocess.run([os.environ["PROGRAM"], "-"], input=route.encode(), capture_output=True)
+    assert done.returncode == 0, done.stderr
+    root = ElementTree.fromstring(done.stdout)
+
+    # Everything that moves shares one loop, at 25 frames a second.
+    for animation in root.iterfind(".//*[@values]"):
+        assert len(animation.get("values").split(";")) == frames
+        assert animation.get("dur") == f"{frames / 25:g}s"
+        assert animation.get("calcMode") == "discrete"
+        assert animation.get("repeatCount") == "indefinite"
+
+    # The eye follows a copy from one drawing to the next, each time that the loop comes round.
+    journey = []
+    for traveler in root.iterfind(".//*[@class='traveler']"):
+        shown = traveler[0]
+        visibility = values(shown, shown.get("visibility"), frames)
+        for place, state in zip(positions(shown.find(SVG + "g"), frames), visibility):
+            journey.append(place if state == "visible" else None)
+    while journey[-1] is None:
+        journey.pop()
+
+    road = [point(text) for text in root.find(f".//{SVG}polyline").get("points").split()]
+    without_pauses = lambda places: [place for place, _ in itertools.groupby(places)]
+    assert without_pauses(journey) == without_pauses(road)
+
+    for frame in range(frames):
+        for one, other in itertools.combinations(journey[frame::frames], 2):
+            assert math.dist(one, other) >= diameter * 10, (frame, one, other)
+
+    # Whoever is in a shaft is in its car.
+    cars = [positions(car[0], frames) for car in root.iterfind(".//*[@class='car']")]
+    assert len(cars) == lifts
+    for car in cars:
+        riders = [age for age, place in enumerate(journey) if place in car]
+        assert len(riders) > 10 and all(journey[age] == car[age % frames] for age in riders)
+
+    return len(journey)
+
+
+def weave(size):
+    """Returns a route that runs along `size` rows and then across them, with waits between."""
+    end = 100 * (size - 1) + 80
+    steps = ["start -80 0"]
+    for is_across in (False, True):
+        for row in range(size):
+            at = lambda along, row=row: f"{row * 100} {along}" if is_across else f"{along} {row * 100}"
+            is_forward = (row % 2 == 0) != is_across
+            stops = range(-50, end - 100, 100) if is_forward else range(end - 30, 0, -100)
+            steps += [f"walk {at(stop)}\nwait 30" for stop in stops]
+            last = end if is_forward else -80
+            steps.append(f"walk {at(last)}")
+            if row < size - 1:
+                steps.append(f"bend {at(last, row + 1)}")
+        if not is_across:
+            steps += [f"walk -80 {end}", f"walk 0 {end}"]
+    return "\n".join(steps)
+
+
+commute = pathlib.Path(__file__).resolve().parent.parent / "examples" / "commute.route"
+assert play(commute.read_text(), frames=50, diameter=28, lifts=2) == 1536
+
+# Ten minutes and 256 crossings still fit in two seconds.
+assert play(weave(16), frames=50, diameter=24, lifts=0) > 14_000
