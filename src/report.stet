@@ -52,19 +52,18 @@ fn section(title: Str, items: [Text]) -> List<Text> {
   ["{title}:"] + items.map(item => "  {item}")
 }
 
+fn verdict(asked: Int, given: Int) -> Text {
+  if given == asked { return "as asked" }
+  first: Text = if given == asked + 1 { "" } else { "{asked.with_commas()} to " }
+  "since no permitted pauses work in {first}{frames(given - 1)}"
+}
+
 pub fn describe(layout: Layout, animation: Animation) -> Text {
   fps = layout.settings.fps
   asked = layout.settings.loop_frames
-  verdict: Text = if animation.loop_frames == asked {
-    "as asked"
-  } else {
-    "since no permitted pauses work in {asked}"
-      + if animation.loop_frames > asked + 1 { " to {animation.loop_frames - 1}" } else { "" }
-  }
-
   copies = animation.most_copies().with_noun("copy", "copies")
   var lines: List<Text> = [
-    "Loop: {duration(animation.loop_frames, fps)}, {verdict}",
+    "Loop: {duration(animation.loop_frames, fps)}, {verdict(asked, animation.loop_frames)}",
     "Journey: {duration(animation.journey.size, fps)}, with up to {copies} at once",
   ]
 
