@@ -1,6 +1,6 @@
 // A journey folded into a loop. A new copy sets out in frame 0 of every loop, and always has.
 import ./geometry { Point }
-import ./track { Hold, Track }
+import ./track { Hold, Track, arrival_at, busy_frames, is_journey }
 
 pub type LoopFrames = Size where it >= 1
 
@@ -10,10 +10,32 @@ pub type Animation {
   pub readonly pauses: List<Size>,
   pub readonly journey: List<Size>,  // The place of a copy of each age.
 }
+  claim @track.permits(@pauses) and is_journey(@track, @pauses, @journey)
+  claim every hold in @track.holds { busy_frames(@track, @pauses, hold) <= @loop_frames }
+  claim is_clear(@track, @journey, @loop_frames)
+
+// No two copies whose ages differ by whole loops overlap.
+pub spec fn is_clear(track: Track, journey: [Size], loop_frames: LoopFrames) -> Bool {
+  every older in 0..journey.size {
+    every laps in 1..older / loop_frames + 1 {
+      not meets(track, journey, older - laps * loop_frames, older)
+    }
+  }
+}
+
+pub spec fn meets(track: Track, journey: [Size], age: Int, other: Int) -> Bool {
+  0 <= age < journey.size
+    and 0 <= other < journey.size
+    and journey[age] < track.points.size
+    and journey[other] < track.points.size
+    and track.overlaps(journey[age], journey[other])
+}
 
 // Returns none if the pauses aren't permitted, if a machine would be late, or if two copies would
 // overlap in some frame.
 pub fn Animation.of(track: Track, loop_frames: LoopFrames, pauses: [Size]) -> Animation? {
+  claim if result is some(made) { made.track == track and made.loop_frames == loop_frames }
+
   if not track.permits(pauses) { return none }
   if not track.holds.all(hold => track.is_ready_in_time(hold, pauses, loop_frames)) { return none }
   journey = track.journey(pauses)
@@ -27,6 +49,8 @@ pub fn overlapping_ages(
   journey: [Size],
   loop_frames: LoopFrames,
 ) -> List<(Size, Size)> {
+  claim result.is_empty() == is_clear(track, journey, loop_frames)
+
   var pairs = List<(Size, Size)>()
   for older in 0..journey.size {
     for laps in 1..older / loop_frames + 1 {
@@ -63,4 +87,62 @@ pub fn Animation.latest_age_at(self, hold: Hold, frame: Int) -> Size {
 pub fn Animation.place_in_hold(self, hold: Hold, frame: Int) -> Size? {
   age = @latest_age_at(hold, frame)
   if age < @track.arrival(@pauses, hold.last + 1) { @journey[age] } else { none }
+}
+
+// Every copy is where another was a loop before.
+pub proof fn repeats(animation: Animation, frame: Int, next: Int, laps: Size) {
+  require next == frame + animation.loop_frames
+  claim animation.age_in(next, laps) == animation.age_in(frame, laps)
+  claim animation.point_in(next, laps) == animation.point_in(frame, laps)
+}
+
+// Whichever loop a copy sets out in, it's shown at each age of the one journey in turn.
+pub proof fn every_copy_makes_the_journey(
+  animation: Animation,
+  sent: Int,
+  frame: Int,
+  age: Size,
+  laps: Size,
+) {
+  require age < animation.journey.size, frame == sent * animation.loop_frames + age
+  require laps == age / animation.loop_frames
+  claim laps < animation.most_copies() and animation.age_in(frame, laps) == age
+
+  prove frame.floor_mod(animation.loop_frames) == age % animation.loop_frames
+}
+
+// In any frame, the centers of any two copies are at least a diameter apart.
+pub proof fn no_two_copies_overlap(animation: Animation, frame: Int, laps: Size, more_laps: Size) {
+  require laps < more_laps
+  claim if animation.point_in(frame, laps) is some(a)
+      and animation.point_in(frame, more_laps) is some(b) {
+    (a.x - b.x) * (a.x - b.x) + (a.y - b.y) * (a.y - b.y)
+      >= animation.track.diameter * animation.track.diameter
+  }
+
+  period = animation.loop_frames
+  older = frame.floor_mod(period) + more_laps * period
+  prove more_laps - laps <= older / period
+  prove not meets(animation.track, animation.journey, older - (more_laps - laps) * period, older)
+}
+
+// Any copy that's in a machine is the one that the machine is serving.
+pub proof fn hold_finds_its_copy(
+  animation: Animation,
+  hold: Hold,
+  frame: Int,
+  laps: Size,
+  age: Size,
+) {
+  require animation.track.holds.has(hold), animation.age_in(frame, laps) == age
+  require hold.first <= animation.journey[age] <= hold.last
+  claim if animation.place_in_hold(hold, frame) returns found { found == animation.journey[age] }
+
+  place = animation.journey[age]
+  track.arrivals_rise(animation.track, animation.pauses, hold.first, place)
+  track.arrivals_rise(animation.track, animation.pauses, place + 1, hold.last + 1)
+  entered = arrival_at(animation.track, animation.pauses, hold.first)
+  prove 0 <= age - entered < animation.loop_frames
+  prove (frame.floor_mod(animation.loop_frames) - entered).floor_mod(animation.loop_frames)
+    == age - entered
 }

@@ -21,6 +21,13 @@ fn Door.is_needed(self, animation: Animation, frame: Int) -> Bool {
 
 // Returns how far open the door is, from 0 for shut to `slide_frames` for wide open.
 pub fn Door.opening_in(self, animation: Animation, frame: Int) -> Size {
+  // It's wide open whenever any copy could touch it.
+  claim every laps in 0..animation.most_copies() {
+    if animation.point_in(frame, laps) is some(point) and point.is_within(@reach, @center) {
+      result == @slide_frames
+    }
+  }
+
   now = frame.floor_mod(animation.loop_frames)
   for away in 0..@slide_frames {
     if @is_needed(animation, now - away) or @is_needed(animation, now + away) {

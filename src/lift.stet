@@ -16,3 +16,14 @@ pub fn Lift.car_in(self, animation: Animation, frame: Int) -> Size {
   frames_back = animation.latest_age_at(@hold, frame) - gone + 1
   max(@landing - frames_back, @boarding)
 }
+
+// A copy on the ride is always in the car. One that's stepping on or off has the car at its end.
+pub proof fn car_is_there(lift: Lift, folded: Animation, frame: Int, laps: Size, age: Size) {
+  require folded.track.holds.has(lift.hold), folded.age_in(frame, laps) == age
+  require lift.hold.first <= folded.journey[age] <= lift.hold.last
+  claim if lift.car_in(folded, frame) returns car {
+    car == max(lift.boarding, min(folded.journey[age], lift.landing))
+  }
+
+  animation.hold_finds_its_copy(folded, lift.hold, frame, laps, age)
+}

@@ -14,8 +14,9 @@ pub data Hold { first: Size, last: Size, reset_frames: Size }
 // For how many frames of each loop the machine is busy, if the copy doesn't pause in it.
 pub fn Hold.least_frames(self) -> Int { @last + 1 - @first + @reset_frames }
 
-// The waits are in the order of their places.
-pub data Track { diameter: Length, points: List<Point>, waits: List<Wait>, holds: List<Hold> = [] }
+pub type Waits = List<Wait> where every k in 1..it.size { it[k - 1].place < it[k].place }
+
+pub data Track { diameter: Length, points: List<Point>, waits: Waits, holds: List<Hold> = [] }
 
 // Whether travelers at these two places would overlap.
 pub fn Track.overlaps(self, place: Size, other: Size) -> Bool {
@@ -27,21 +28,134 @@ pub fn Track.permits(self, pauses: [Size]) -> Bool {
 }
 
 // A place's stage is the number of waits before it. Pauses delay all of one stage alike.
-pub fn Track.stage(self, place: Size) -> Size { @waits.count(wait => wait.place < place) }
+pub fn Track.stage(self, place: Size) -> Size {
+  claim result == stage_of(self, place)
+
+  @waits.count(wait => wait.place < place)
+}
 
 // The age at which the traveler reaches a place. It stays there until it reaches the next one.
 pub fn Track.arrival(self, pauses: [Size], place: Size) -> Size {
+  claim result == arrival_at(self, pauses, place)
+
   place + pauses[..@stage(place)].sum()
 }
 
 // Whether a machine is ready again by the time that the next copy comes.
 pub fn Track.is_ready_in_time(self, hold: Hold, pauses: [Size], loop_frames: Size) -> Bool {
+  claim result == (busy_frames(self, pauses, hold) <= loop_frames)
+
   @arrival(pauses, hold.last + 1) + hold.reset_frames <= @arrival(pauses, hold.first) + loop_frames
 }
 
 // Returns the traveler's place at each age.
 pub fn Track.journey(self, pauses: [Size]) -> List<Size> {
+  require pauses.size == @waits.size
+  claim is_journey(self, pauses, result)
+
   var places = List<Size>()
-  for place in 0..@points.size { places.grow_to(@arrival(pauses, place + 1), place) }
+  for place in 0..@points.size {
+    invariant places.size == arrival_at(self, pauses, place)
+    invariant every age in 0..places.size {
+      places[age] < place and is_at(self, pauses, places[age], age)
+    }
+
+    proof arrivals_rise(self, pauses, place, place + 1)
+    places.grow_to(@arrival(pauses, place + 1), place)
+  }
+
   places
+}
+
+// The terms that claims use.
+
+pub spec fn stage_of(track: Track, place: Int) -> Int {
+  claim 0 <= result <= track.waits.size
+
+  track.waits.count(wait => wait.place < place)
+}
+
+pub spec fn delay(pauses: [Size], stage: Int) -> Int {
+  if 0 <= stage <= pauses.size { pauses[..stage].sum() } else { 0 }
+}
+
+pub spec fn arrival_at(track: Track, pauses: [Size], place: Int) -> Int {
+  place + delay(pauses, stage_of(track, place))
+}
+
+pub spec fn is_at(track: Track, pauses: [Size], place: Int, age: Int) -> Bool {
+  0 <= place < track.points.size
+    and arrival_at(track, pauses, place) <= age < arrival_at(track, pauses, place + 1)
+}
+
+pub spec fn busy_frames(track: Track, pauses: [Size], hold: Hold) -> Int {
+  arrival_at(track, pauses, hold.last + 1)
+    - arrival_at(track, pauses, hold.first)
+    + hold.reset_frames
+}
+
+pub spec fn is_journey(track: Track, pauses: [Size], places: [Size]) -> Bool {
+  places.size == arrival_at(track, pauses, track.points.size)
+    and every age in 0..places.size { is_at(track, pauses, places[age], age) }
+}
+
+pub proof fn stages_rise(track: Track, place: Int, later: Int) {
+  require place <= later
+  claim stage_of(track, place) <= stage_of(track, later)
+}
+
+pub proof fn delays_rise(pauses: [Size], stage: Int, later: Int) {
+  require 0 <= stage <= later <= pauses.size
+  claim delay(pauses, stage) <= delay(pauses, later)
+}
+
+pub proof fn arrivals_rise(track: Track, pauses: [Size], place: Int, later: Int) {
+  require pauses.size == track.waits.size, place <= later
+  claim arrival_at(track, pauses, later) - arrival_at(track, pauses, place) >= later - place
+
+  stages_rise(track, place, later)
+  delays_rise(pauses, stage_of(track, place), stage_of(track, later))
+}
+
+// The journey runs from the first place to the last, and never skips one or goes back.
+pub proof fn journey_is_whole(track: Track, pauses: [Size], places: [Size]) {
+  require pauses.size == track.waits.size, is_journey(track, pauses, places), track.points.size > 0
+  claim places.size > 0 and places[0] == 0 and places[places.size - 1] == track.points.size - 1
+  claim every age in 1..places.size { 0 <= places[age] - places[age - 1] <= 1 }
+
+  prove every a in 0..=track.points.size {
+    every b in a..=track.points.size {
+      arrival_at(track, pauses, b) - arrival_at(track, pauses, a) >= b - a
+    }
+  } by {
+    arrivals_rise(track, pauses, a, b)
+  }
+
+  prove arrival_at(track, pauses, 0) == 0
+}
+
+proof fn stage_splits_waits(track: Track, place: Int) {
+  claim every k in 0..track.waits.size {
+    (k < stage_of(track, place)) == (track.waits[k].place < place)
+  }
+}
+
+// The traveler only stays in one place if there's a wait there that's long enough.
+pub proof fn pauses_only_as_permitted(
+  track: Track,
+  pauses: [Size],
+  place: Int,
+  age: Int,
+  later: Int,
+) {
+  require track.permits(pauses), age < later
+  require is_at(track, pauses, place, age), is_at(track, pauses, place, later)
+  claim any wait in track.waits { wait.place == place and later - age <= wait.longest }
+
+  stages_rise(track, place, place + 1)
+  stage_splits_waits(track, place)
+  stage_splits_waits(track, place + 1)
+  stage = stage_of(track, place)
+  prove stage < track.waits.size and track.waits[stage].place == place
+  prove stage_of(track, place + 1) == stage + 1
 }
