@@ -3,6 +3,7 @@
 // A stage's delay is the sum of the pauses before it. The search doesn't try pauses one frame at a
 // time. It keeps the tightest known limit between every two delays, takes the earliest delays that
 // those limits allow, and then branches on a choice that they break.
+import ./track { delay }
 
 // Stage `to` is delayed by at most `most` frames more than stage `from`.
 pub data Limit { from: Size, to: Size, most: Int }
@@ -10,14 +11,58 @@ pub data Limit { from: Size, to: Size, most: Int }
 // At least one of the two limits has to hold.
 pub data Choice { first: Limit, second: Limit }
 
+pub spec fn Limit.is_kept(self, pauses: [Size]) -> Bool {
+  delay(pauses, @to) - delay(pauses, @from) <= @most
+}
+
+pub spec fn Choice.is_kept(self, pauses: [Size]) -> Bool {
+  @first.is_kept(pauses) or @second.is_kept(pauses)
+}
+
+pub spec fn keeps_all(pauses: [Size], choices: [Choice]) -> Bool {
+  every choice in choices { choice.is_kept(pauses) }
+}
+
+pub spec fn fits(pauses: [Size], longest: [Size]) -> Bool {
+  pauses.size == longest.size and every k in 0..pauses.size { pauses[k] <= longest[k] }
+}
+
 // `most[from][to]` is the tightest limit that follows from all those added so far.
 type Bounds { most: List<List<Int>> }
 
+spec fn row_admits(row: [Int], from: Int, pauses: [Size]) -> Bool {
+  every to in 0..row.size { delay(pauses, to) - delay(pauses, from) <= row[to] }
+}
+
+spec fn Bounds.admits(self, pauses: [Size]) -> Bool {
+  every from in 0..@most.size { row_admits(@most[from], from, pauses) }
+}
+
+proof fn delays_fit(pauses: [Size], longest: [Size], from: Int, to: Int) {
+  require fits(pauses, longest), 0 <= from <= longest.size, 0 <= to <= longest.size
+  claim delay(pauses, to) - delay(pauses, from)
+    <= if from <= to { longest[from..to].sum() } else { 0 }
+}
+
 fn Bounds.new(longest: [Size]) -> Bounds {
+  claim every pauses: List<Size> {
+    if fits(pauses, longest) { result.admits(pauses) }
+  }
+
   stages = longest.size + 1
   most = List.filled_by(stages, from => {
     List.filled_by(stages, to => if from <= to { longest[from..to].sum() } else { 0 })
   })
+
+  prove every pauses: List<Size> {
+    every from in 0..stages {
+      every to in 0..stages {
+        if fits(pauses, longest) { delay(pauses, to) - delay(pauses, from) <= most[from][to] }
+      }
+    }
+  } by {
+    delays_fit(pauses, longest, from, to)
+  }
 
   Bounds { most }
 }
@@ -27,6 +72,10 @@ fn Bounds.implies(self, limit: Limit) -> Bool { @most[limit.from][limit.to] <= l
 
 // The limit has to be one that these bounds allow.
 fn Bounds.add(edit self, limit: Limit) {
+  claim every pauses: List<Size> {
+    if (old self).admits(pauses) and limit.is_kept(pauses) { @admits(pauses) }
+  }
+
   onward = copy @most[limit.to]
   for edit row in @most {
     through = row[limit.from] + limit.most
@@ -55,10 +104,24 @@ type Search { choices: [Choice], dead_ends: List<Int> }
 // Takes the remaining side of every open choice that has only one. Returns the choices that are
 // still open, or none if one of them has no side left.
 fn Search.settle(self, edit bounds: Bounds, open: [Size]) -> List<Size>? {
+  claim every pauses: List<Size> {
+    if (old bounds).admits(pauses) and keeps_all(pauses, @choices) {
+      result is not none and bounds.admits(pauses)
+    }
+  }
+
   var pending = copy open
   loop {
+    invariant every pauses: List<Size> {
+      if (old bounds).admits(pauses) and keeps_all(pauses, @choices) { bounds.admits(pauses) }
+    }
+
     var still_open = List<Size>(), has_tightened = false
     for index in pending {
+      invariant every pauses: List<Size> {
+        if (old bounds).admits(pauses) and keeps_all(pauses, @choices) { bounds.admits(pauses) }
+      }
+
       Choice { first, second } = @choices[index]
       if bounds.implies(first) or bounds.implies(second) { continue }
       if bounds.allows(first) and bounds.allows(second) {
@@ -86,6 +149,11 @@ fn Search.worst_broken(self, bounds: Bounds, open: [Size]) -> Size? {
 }
 
 fn Search.explore(edit self, take bounds: Bounds, open: [Size]) -> List<Size>? {
+  claim @choices == old @choices
+  claim every pauses: List<Size> {
+    if (old bounds).admits(pauses) and keeps_all(pauses, @choices) { result is not none }
+  }
+
   still_open = try @settle(edit bounds, open)
   index = @worst_broken(bounds, still_open) else return bounds.earliest_pauses()
   Choice { first, second } = @choices[index]
@@ -106,6 +174,10 @@ fn Search.explore(edit self, take bounds: Bounds, open: [Size]) -> List<Size>? {
 // Returns a pause for each wait, up to its `longest`, or none if no such pauses satisfy the
 // choices.
 pub fn find_pauses(longest: [Size], choices: [Choice]) -> List<Size>? {
+  claim every pauses: List<Size> {
+    if fits(pauses, longest) and keeps_all(pauses, choices) { result is not none }
+  }
+
   var search = Search { choices, dead_ends: List.filled(choices.size, 0) }
   search.explore(Bounds.new(longest), List.filled_by(choices.size, index => index))
 }
