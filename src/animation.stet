@@ -1,6 +1,6 @@
 // A journey folded into a loop. A new copy sets out in frame 0 of every loop, and always has.
 import ./geometry { Point }
-import ./track { Hold, Track, arrival_at, busy_frames, is_journey }
+import ./track { Hold, Track, arrival_at, busy_frames, is_at, is_journey, stage_of }
 
 pub type LoopFrames = Size where it >= 1
 
@@ -145,4 +145,60 @@ pub proof fn hold_finds_its_copy(
   prove 0 <= age - entered < animation.loop_frames
   prove (frame.floor_mod(animation.loop_frames) - entered).floor_mod(animation.loop_frames)
     == age - entered
+}
+
+proof fn journey_has(animation: Animation, place: Int, age: Int) {
+  require is_at(animation.track, animation.pauses, place, age)
+  claim 0 <= age < animation.journey.size and animation.journey[age] == place
+
+  track.arrivals_rise(animation.track, animation.pauses, place + 1, animation.track.points.size)
+  found = animation.journey[age]
+  if found < place {
+    track.arrivals_rise(animation.track, animation.pauses, found + 1, place)
+  }
+
+  if found > place {
+    track.arrivals_rise(animation.track, animation.pauses, place + 1, found)
+  }
+}
+
+// If two places overlap, one copy has left its place before a copy `laps` loops apart reaches the
+// other.
+pub proof fn stays_are_apart(animation: Animation, place: Size, other: Size, laps: Int) {
+  require place < animation.track.points.size, other < animation.track.points.size
+  require animation.track.overlaps(place, other), laps >= 1
+
+  spec lead = laps * animation.loop_frames
+  spec reached = arrival_at(animation.track, animation.pauses, place)
+  spec gone = arrival_at(animation.track, animation.pauses, place + 1)
+  spec other_reached = arrival_at(animation.track, animation.pauses, other) - lead
+  spec other_gone = arrival_at(animation.track, animation.pauses, other + 1) - lead
+  claim other_gone <= reached or gone <= other_reached
+
+  if other_gone <= reached or gone <= other_reached { return }
+  track.arrivals_rise(animation.track, animation.pauses, place, place + 1)
+  track.arrivals_rise(animation.track, animation.pauses, other, other + 1)
+  age = max(reached, other_reached)
+  journey_has(animation, place, age)
+  journey_has(animation, other, age + lead)
+  prove laps <= (age + lead) / animation.loop_frames
+  prove not meets(
+    animation.track,
+    animation.journey,
+    age + lead - laps * animation.loop_frames,
+    age + lead,
+  )
+}
+
+// A copy that paused for a whole loop would be run into by the next.
+pub proof fn pause_is_under_a_loop(animation: Animation, wait: Int) {
+  require 0 <= wait < animation.pauses.size
+  claim animation.pauses[wait] < animation.loop_frames
+
+  place = animation.track.waits[wait].place
+  track.stage_splits_waits(animation.track, place)
+  track.stage_splits_waits(animation.track, place + 1)
+  prove stage_of(animation.track, place) == wait
+  prove stage_of(animation.track, place + 1) == wait + 1
+  stays_are_apart(animation, place, place, 1)
 }

@@ -17,6 +17,7 @@ pub fn Hold.least_frames(self) -> Int { @last + 1 - @first + @reset_frames }
 pub type Waits = List<Wait> where every k in 1..it.size { it[k - 1].place < it[k].place }
 
 pub data Track { diameter: Length, points: List<Point>, waits: Waits, holds: List<Hold> = [] }
+  where every wait in waits { wait.place < points.size }
 
 // Whether travelers at these two places would overlap.
 pub fn Track.overlaps(self, place: Size, other: Size) -> Bool {
@@ -134,7 +135,7 @@ pub proof fn journey_is_whole(track: Track, pauses: [Size], places: [Size]) {
   prove arrival_at(track, pauses, 0) == 0
 }
 
-proof fn stage_splits_waits(track: Track, place: Int) {
+pub proof fn stage_splits_waits(track: Track, place: Int) {
   claim every k in 0..track.waits.size {
     (k < stage_of(track, place)) == (track.waits[k].place < place)
   }
