@@ -1,6 +1,6 @@
 // A journey folded into a loop. A new copy sets out in frame 0 of every loop, and always has.
 import ./geometry { Point }
-import ./track { Hold, Track, arrival_at, busy_frames, is_at, is_journey, stage_of }
+import ./track { Hold, Track, arrival_at, busy_frames, is_at, is_journey }
 
 pub type LoopFrames = Size where it >= 1
 
@@ -122,7 +122,6 @@ pub proof fn no_two_copies_overlap(animation: Animation, frame: Int, laps: Size,
 
   period = animation.loop_frames
   older = frame.floor_mod(period) + more_laps * period
-  prove more_laps - laps <= older / period
   prove not meets(animation.track, animation.journey, older - (more_laps - laps) * period, older)
 }
 
@@ -142,7 +141,6 @@ pub proof fn hold_finds_its_copy(
   track.arrivals_rise(animation.track, animation.pauses, hold.first, place)
   track.arrivals_rise(animation.track, animation.pauses, place + 1, hold.last + 1)
   entered = arrival_at(animation.track, animation.pauses, hold.first)
-  prove 0 <= age - entered < animation.loop_frames
   prove (frame.floor_mod(animation.loop_frames) - entered).floor_mod(animation.loop_frames)
     == age - entered
 }
@@ -181,13 +179,6 @@ pub proof fn stays_are_apart(animation: Animation, place: Size, other: Size, lap
   age = max(reached, other_reached)
   journey_has(animation, place, age)
   journey_has(animation, other, age + lead)
-  prove laps <= (age + lead) / animation.loop_frames
-  prove not meets(
-    animation.track,
-    animation.journey,
-    age + lead - laps * animation.loop_frames,
-    age + lead,
-  )
 }
 
 // A copy that paused for a whole loop would be run into by the next.
@@ -197,8 +188,5 @@ pub proof fn pause_is_under_a_loop(animation: Animation, wait: Int) {
 
   place = animation.track.waits[wait].place
   track.stage_splits_waits(animation.track, place)
-  track.stage_splits_waits(animation.track, place + 1)
-  prove stage_of(animation.track, place) == wait
-  prove stage_of(animation.track, place + 1) == wait + 1
   stays_are_apart(animation, place, place, 1)
 }

@@ -47,7 +47,6 @@ pub fn find_crossings(track: Track) -> List<Crossing> {
 
   var crossings = List<Crossing>(), latest = Map<(Stay, Stay), Size>()
   for gap in 0..places {
-    invariant every crossing in crossings { crossing.is_on(track) and crossing.most_gap <= gap }
     invariant is_index(latest, crossings)
 
     for place in 0..places - gap {
@@ -57,8 +56,6 @@ pub fn find_crossings(track: Track) -> List<Crossing> {
       if not track.overlaps(place, place + gap) { continue }
       early = stays[place]
       late = stays[place + gap]
-      prove overlaps_at(track, early, late, place, gap)
-      prove has_gap(track, early, late, gap)
       if latest.get((early, late)) is some(index) and gap <= crossings[index].most_gap + 1 {
         crossings[index].most_gap = gap
       } else {
@@ -94,12 +91,6 @@ pub fn Crossing.choices(self, loop_frames: LoopFrames, longest: [Size]) -> List<
   most_laps = (@most_gap + longest[@early.reached..@late.left].sum()) / loop_frames
   var choices = List<Choice>()
   for laps in fewest_laps..most_laps + 1 {
-    invariant every working: Animation {
-      if @is_on(working.track) and working.loop_frames == loop_frames {
-        keeps_all(working.pauses, choices)
-      }
-    }
-
     choice = @choice(laps * loop_frames)
     prove every working: Animation {
       if @is_on(working.track) and working.loop_frames == loop_frames {
@@ -128,7 +119,6 @@ proof fn one_goes_first(crossing: Crossing, working: Animation, laps: Int) {
 
   if crossing.most_gap + outer < lead { return }
   gap = max(crossing.least_gap, lead - outer)
-  prove has_gap(working.track, crossing.early, crossing.late, gap)
   prove every place in 0..working.track.points.size {
     if overlaps_at(working.track, crossing.early, crossing.late, place, gap) {
       crossing.least_gap + inner > lead

@@ -2,7 +2,7 @@
 // copies apart.
 import ./animation { Animation, LoopFrames }
 import ./crossings { Crossing, find_crossings }
-import ./search { Choice, Limit, find_pauses, fits, keeps_all }
+import ./search { Choice, Limit, find_pauses, keeps_all }
 import ./track { Hold, Track }
 
 // The pauses inside a machine have to fit in the part of the loop that it has to spare. There's no
@@ -37,12 +37,6 @@ fn pauses_for(track: Track, crossings: [Crossing], loop_frames: LoopFrames) -> L
     animation.pause_is_under_a_loop(working, k)
   }
 
-  prove every working: Animation {
-    if working.track == track and working.loop_frames == loop_frames {
-      fits(working.pauses, longest)
-    }
-  }
-
   var choices = track.holds.map(hold => choice_for(track, hold, loop_frames))
   for crossing in crossings {
     invariant every working: Animation {
@@ -71,7 +65,7 @@ pub fn fold(track: Track, asked: LoopFrames) -> Animation {
   crossings = find_crossings(track)
   var loop_frames = asked
   loop {
-    invariant loop_frames >= asked
+    // Every loop that has been given up is one in which nothing works.
     invariant every other: Animation {
       if other.track == track and other.loop_frames >= asked { loop_frames <= other.loop_frames }
     }

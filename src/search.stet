@@ -38,12 +38,6 @@ spec fn Bounds.admits(self, pauses: [Size]) -> Bool {
   every from in 0..@most.size { row_admits(@most[from], from, pauses) }
 }
 
-proof fn delays_fit(pauses: [Size], longest: [Size], from: Int, to: Int) {
-  require fits(pauses, longest), 0 <= from <= longest.size, 0 <= to <= longest.size
-  claim delay(pauses, to) - delay(pauses, from)
-    <= if from <= to { longest[from..to].sum() } else { 0 }
-}
-
 fn Bounds.new(longest: [Size]) -> Bounds {
   claim every pauses: List<Size> {
     if fits(pauses, longest) { result.admits(pauses) }
@@ -53,16 +47,6 @@ fn Bounds.new(longest: [Size]) -> Bounds {
   most = List.filled_by(stages, from => {
     List.filled_by(stages, to => if from <= to { longest[from..to].sum() } else { 0 })
   })
-
-  prove every pauses: List<Size> {
-    every from in 0..stages {
-      every to in 0..stages {
-        if fits(pauses, longest) { delay(pauses, to) - delay(pauses, from) <= most[from][to] }
-      }
-    }
-  } by {
-    delays_fit(pauses, longest, from, to)
-  }
 
   Bounds { most }
 }
@@ -118,10 +102,6 @@ fn Search.settle(self, edit bounds: Bounds, open: [Size]) -> List<Size>? {
 
     var still_open = List<Size>(), has_tightened = false
     for index in pending {
-      invariant every pauses: List<Size> {
-        if (old bounds).admits(pauses) and keeps_all(pauses, @choices) { bounds.admits(pauses) }
-      }
-
       Choice { first, second } = @choices[index]
       if bounds.implies(first) or bounds.implies(second) { continue }
       if bounds.allows(first) and bounds.allows(second) {

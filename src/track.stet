@@ -57,11 +57,7 @@ pub fn Track.journey(self, pauses: [Size]) -> List<Size> {
   var places = List<Size>()
   for place in 0..@points.size {
     invariant places.size == arrival_at(self, pauses, place)
-    invariant every age in 0..places.size {
-      places[age] < place and is_at(self, pauses, places[age], age)
-    }
 
-    proof arrivals_rise(self, pauses, place, place + 1)
     places.grow_to(@arrival(pauses, place + 1), place)
   }
 
@@ -100,22 +96,9 @@ pub spec fn is_journey(track: Track, pauses: [Size], places: [Size]) -> Bool {
     and every age in 0..places.size { is_at(track, pauses, places[age], age) }
 }
 
-pub proof fn stages_rise(track: Track, place: Int, later: Int) {
-  require place <= later
-  claim stage_of(track, place) <= stage_of(track, later)
-}
-
-pub proof fn delays_rise(pauses: [Size], stage: Int, later: Int) {
-  require 0 <= stage <= later <= pauses.size
-  claim delay(pauses, stage) <= delay(pauses, later)
-}
-
 pub proof fn arrivals_rise(track: Track, pauses: [Size], place: Int, later: Int) {
   require pauses.size == track.waits.size, place <= later
   claim arrival_at(track, pauses, later) - arrival_at(track, pauses, place) >= later - place
-
-  stages_rise(track, place, later)
-  delays_rise(pauses, stage_of(track, place), stage_of(track, later))
 }
 
 // The journey runs from the first place to the last, and never skips one or goes back.
@@ -131,8 +114,6 @@ pub proof fn journey_is_whole(track: Track, pauses: [Size], places: [Size]) {
   } by {
     arrivals_rise(track, pauses, a, b)
   }
-
-  prove arrival_at(track, pauses, 0) == 0
 }
 
 pub proof fn stage_splits_waits(track: Track, place: Int) {
@@ -153,10 +134,6 @@ pub proof fn pauses_only_as_permitted(
   require is_at(track, pauses, place, age), is_at(track, pauses, place, later)
   claim any wait in track.waits { wait.place == place and later - age <= wait.longest }
 
-  stages_rise(track, place, place + 1)
   stage_splits_waits(track, place)
   stage_splits_waits(track, place + 1)
-  stage = stage_of(track, place)
-  prove stage < track.waits.size and track.waits[stage].place == place
-  prove stage_of(track, place + 1) == stage + 1
 }
