@@ -57,3 +57,37 @@ test "the route is never overwritten" with scenarios {
     expect read_file("in") == crossroads
   })
 }
+
+type Offset = Int where -150 <= it <= 150
+type Pause = Int where 1 <= it <= 40
+type Move = go(route.Way, Offset, Offset) | wait(Pause)
+type Moves = List<Move> where it.size <= 6
+
+table Extreme | setting: Str {
+  usual       | ""
+  tiny        | "size 1"
+  huge        | "size 100000"
+  fast        | "speed 100000"
+  jerky       | "fps 1"
+  short       | "loop 1"
+}
+
+test "any route is drawn, or is refused with a message" (extreme: Extreme, moves: Moves) {
+  var text = "{extreme.setting}\nstart 0 0\nwalk 0 9\n"
+  for move in moves {
+    text += match move {
+      :go(way, x, y) => "{way.name} {x} {y}\n"
+      :wait(frames) => "wait {frames}\n"
+    }
+  }
+
+  laid_out = layout.lay_out(route.parse(text)) catch e {
+    expect e.line is not none
+    return
+  }
+
+  animation = fold.fold(laid_out.track, laid_out.settings.loop_frames)
+  svg = picture.draw(laid_out, animation, Reel.still(3))
+  expect svg.ends_with("</svg>\n") and not svg.contains("NaN") and not svg.contains("inf")
+  expect report.describe(laid_out, animation).starts_with("Loop: ")
+}
