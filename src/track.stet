@@ -21,6 +21,10 @@ pub data Track { diameter: Length, points: List<Point>, waits: Waits, holds: Lis
 
 // Whether travelers at these two places would overlap.
 pub fn Track.overlaps(self, place: Size, other: Size) -> Bool {
+  spec across = @points[place].x - @points[other].x
+  spec down = @points[place].y - @points[other].y
+  claim result == (across * across + down * down < @diameter * @diameter)
+
   @points[place].is_within(@diameter, @points[other])
 }
 
