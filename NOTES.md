@@ -14,3 +14,22 @@
 4. The traveler pauses only where I allowed it, and for no longer than I allowed.
 5. My loop is lengthened only if no permitted pauses would do, and by as few frames as possible.
 6. Every door is open, every lift is there and every turnstile turns for each passing copy.
+
+## Other rules that a user would notice
+- Copies that just touch don't overlap. Only whole frames are shown and checked, so a traveler that
+  moves more than its own size in a frame may hop over another.
+- The pauses aren't always the fewest possible. If none are needed there are none, and a pause is
+  taken at the latest wait that will do.
+- A pause is always shorter than the loop, or the next copy would walk into it.
+- Each step is rounded to a whole number of frames, at least one, so its speed may be a little off.
+- A lift eases in and out at twice walking speed on average, and goes back just as fast. A turnstile
+  slows the traveler to 0.7 of walking speed. A door doesn't slow it.
+- A lift is busy from when a copy comes near the car until the empty car is back. A pause in the car
+  or beside it counts.
+- A turnstile stands on the traveler's left, and serves one copy at a time.
+- A door opens for any copy that's near, from any side, and stays open if they come too often.
+- Copies appear and vanish under a roof at each end, where they still mustn't overlap.
+- A copy's color shows how far along the route it is, and it shuts its eyes while it pauses.
+- A setting may be on any line, but only once. One spot can't have two waits.
+- Settings and waits run from 1 to 100,000, and the whole route stays within 100,000 pixels of 0 0
+  on each axis. That keeps the arithmetic exact.
