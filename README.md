@@ -59,7 +59,7 @@ Positions are whole pixels, with y running down the page. The picture is sized t
 The route may cross itself anywhere but through a lift or a turnstile. If your loop was lengthened,
 put a `wait` between the two lines that meet, a little clear of the crossing, or shorten the lift.
 
-A minute-long route takes a second at most in our trials, even as a random scribble, and a plain
+A minute-long route takes about a second at most in our trials, even as a random scribble, and a plain
 one of 100 minutes takes 13 seconds. But the search never settles for a longer loop to save time,
 so it can run for a very long time if a dozen passes share one crossing and all have long waits.
 Shorter waits, or asking for a longer loop, cure that.

@@ -74,6 +74,9 @@ pub fn Animation.age_in(self, frame: Int, laps: Size) -> Size? {
 
 // Returns where that copy is.
 pub fn Animation.point_in(self, frame: Int, laps: Size) -> Point? {
+  claim (result is none) == (@age_in(frame, laps) is none)
+  claim if @age_in(frame, laps) is some(age) { result == @track.points[@journey[age]] }
+
   @track.points[@journey[try @age_in(frame, laps)]]
 }
 
