@@ -10,6 +10,12 @@ pub data Door {
 }
 
 fn Door.is_needed(self, animation: Animation, frame: Int) -> Bool {
+  claim every laps in 0..animation.most_copies() {
+    if animation.point_in(frame, laps) is some(point) and point.is_within(@reach, @center) {
+      result
+    }
+  }
+
   for laps in 0..animation.most_copies() {
     if animation.point_in(frame, laps) is some(point) and point.is_within(@reach, @center) {
       return true
@@ -29,6 +35,12 @@ pub fn Door.opening_in(self, animation: Animation, frame: Int) -> Size {
   }
 
   now = frame.floor_mod(animation.loop_frames)
+
+  // The copies in this frame are those of the same frame in the first loop.
+  prove every laps in 0..animation.most_copies() {
+    animation.age_in(now, laps) == animation.age_in(frame, laps)
+  }
+
   for away in 0..@slide_frames {
     if @is_needed(animation, now - away) or @is_needed(animation, now + away) {
       return @slide_frames - away
