@@ -1,3 +1,4 @@
+import ./audience { Show }
 import ./helpers { fold_route }
 
 fn between(text: Str, opening: Str, closing: Str) -> Str {
@@ -48,4 +49,17 @@ test "each frame of the loop, and each still, shows every copy where its journey
 test "the page fits the route, with a margin of two travelers" {
   track = fold_route("size 10\nstart 5 0\nwalk -95 30").0.track
   expect page(track, "").contains("width='140' height='70' viewBox='-1150 -200 1400 700'")
+}
+
+fn show_of(text: Str) -> Show {
+  (laid_out, animation) = fold_route(text)
+  reel = Reel.looping(animation.loop_frames, laid_out.settings.fps)
+  audience.watch(text, draw(laid_out, animation, reel))
+}
+
+test "copies that are as close as they may be are drawn touching, and no larger" {
+  size = each(4, 24, 36)
+  show = show_of("size {size}\nloop 1\nstart 0 0\nwalk 100 0\nbend 100 200\nwalk 0 200")
+  expect show.film.sprites_of("traveler").size > 10
+  show.check_copies()
 }
