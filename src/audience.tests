@@ -1,6 +1,7 @@
 // Checks the rules in NOTES.md on a picture as it's drawn. All that it knows is the route's steps
 // and what the player shows, so it doesn't share the layout's or the drawing's mistakes.
 import vectors { Vec2 }
+import ./geometry { Point }
 import ./player { Film, Shape }
 import ./route { Route }
 
@@ -15,6 +16,11 @@ pub fn watch(route_text: Str, svg: Str) -> Show {
 }
 
 fn Show.diameter(self) -> F64 { F64(@route.settings.diameter) / 10 }
+
+fn in_pixels(point: Point) -> Vec2<F64> { point.vector() / 10.0 }
+
+// The picture's positions are whole tenths of a pixel.
+fn spot(position: Vec2<F64>) -> Vec2<F64> { (position * 10.0).map(tenths => tenths.round()) }
 
 // A copy is its disc, and whatever else is drawn with it.
 data Figure { center: Vec2<F64>, radius: F64 }
@@ -41,5 +47,43 @@ pub fn Show.check_copies(self) {
         expect (one.center - other.center).length() > one.radius + other.radius - epsilon
       }
     }
+  }
+}
+
+// Follows one copy for as long as it's seen. When the loop comes round, the eye passes from one
+// traveler's drawing to the next, so the copy is at index `age` in the frame `age % frames`.
+pub fn Show.journey(self) -> List<Vec2<F64>> {
+  figures = @film.sprites_of("traveler").flat_map(sprite => sprite.frames.map(figure_of))
+  seen = figures.find_where(figure => figure is none) else figures.size
+  expect figures[seen..].all(figure => figure is none)
+  figures[..seen].filter_map(figure => figure?.center)
+}
+
+// A copy goes along the whole road with no jump at the seam, passes each step's point in turn, and
+// pauses only as the route allows. The loop plays at the route's rate.
+pub fn Show.check_journey(self) {
+  if @film.frames > 1 {
+    expect @film.seconds == F64(@film.frames) / F64(@route.settings.fps)
+  }
+
+  // At a crawl, neighboring places on the road are the same spot, and that isn't a pause.
+  journey = @journey()
+  stays = journey.chunks_by(spot)
+  unpaused = @film.road.chunks_by(spot)
+  spots = stays.map(stay => spot(stay[0]))
+  expect spots == unpaused.map(stay => spot(stay[0]))
+  expect spots[0] == spot(in_pixels(@route.start))
+
+  var longest = List.filled(stays.size, 0), reached = 0
+  for step in @route.steps {
+    match step.action {
+      :wait(frames) => longest[reached] = frames
+      :go(_, to) => reached += spots[reached..].find(spot(in_pixels(to))) else panic("it's missed")
+    }
+  }
+
+  expect reached == stays.size - 1
+  for index, stay in stays {
+    expect 0 <= stay.size - unpaused[index].size <= longest[index]
   }
 }

@@ -1,5 +1,7 @@
 // These tests run the real main on a simulated machine.
 import server/scenarios { CommandResult, read_file, run_command, write_file }
+import ./audience
+import ./player
 
 const crossroads = "start 0 0\nwalk 200 0\nwalk 200 100\nwait 9\nwalk 100 100\nwalk 100 -100\n"
 
@@ -29,6 +31,45 @@ test "a still is the same a loop later, and not a frame later" with scenarios {
     expect still.starts_with("<svg ") and not still.contains("<animate")
     expect run_command("in --frame 57").stdout == still
     expect run_command("in --frame 8").stdout != still
+  })
+}
+
+const no_waits = "start 0 0\nwalk 200 0\nwalk 200 100\nwalk 100 100\nwalk 100 -100\n"
+
+// Saves a route's picture, checks its copies, and returns its loop and its journey's length.
+fn saved_timing(text: Str) -> (Int, F64?, Int) {
+  expect run_command("- -o out.svg", input: text).exit_code == 0
+  show = audience.watch(text, read_file("out.svg") else panic("nothing was saved"))
+  show.check_copies()
+  show.check_journey()
+  (show.film.frames, show.film.seconds, show.journey().size)
+}
+
+test "the saved picture has the loop that was found, with no jump at the seam" with scenarios {
+  with_tool(() => {
+    expect saved_timing(crossroads) == (50, 2.0, 160)
+    expect saved_timing(no_waits) == (55, 2.2, 151)
+  })
+}
+
+test "the saved picture follows the route's settings" with scenarios {
+  with_tool(() => {
+    expect saved_timing("fps 10\nloop 30\n{no_waits}") == (30, 3.0, 61)
+    expect saved_timing("fps 50\nspeed 200\n{no_waits}") == (55, 1.1, 151)
+    expect saved_timing("size 4\n{no_waits}") == (51, 2.04, 151)
+  })
+}
+
+test "a still is that frame of the loop, even if the loop was lengthened" with scenarios {
+  with_tool(() => {
+    text = "{no_waits}door 200 -100\nturnstile 300 -100\nlift 360 -100"
+    looping = player.play(run_command("-", input: text).stdout)
+    expect looping.frames == 55
+    for frame in [0, 7, 30, 54, 55, 100_000_000_003] {
+      still = player.play(run_command("- --frame {frame}", input: text).stdout)
+      expect still.sprites.map(sprite => sprite.frames[0])
+        == looping.sprites.map(sprite => sprite.frames[frame % 55])
+    }
   })
 }
 

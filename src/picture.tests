@@ -62,4 +62,5 @@ test "copies that are as close as they may be are drawn touching, and no larger"
   show = show_of("size {size}\nloop 1\nstart 0 0\nwalk 100 0\nbend 100 200\nwalk 0 200")
   expect show.film.sprites_of("traveler").size > 10
   show.check_copies()
+  show.check_journey()
 }

@@ -23,7 +23,7 @@ pub fn Shape.extent_from(self, point: Vec2<F64>) -> F64 {
 pub data Sprite { class: Text, frames: List<List<Shape>> }
 
 // The sprites are in the order that they're painted. A still has one frame, and no duration.
-pub data Film { frames: Size, seconds: F64?, sprites: List<Sprite> }
+pub data Film { frames: Size, seconds: F64?, road: List<Vec2<F64>>, sprites: List<Sprite> }
 
 pub fn Film.sprites_of(self, class: Str) -> List<Sprite> {
   @sprites.filter(sprite => sprite.class == class)
@@ -153,12 +153,16 @@ pub fn play(svg: Str) -> Film {
   pen = Pen { right: vec2(scale, 0.0), down: vec2(0.0, scale) }.inside(drawing, 0)
 
   frames = timing?.frames else 1
-  var sprites = List<Sprite>()
+  var road = List<Vec2<F64>>(), sprites = List<Sprite>()
   for element in drawing.children {
-    if element.name is "defs" | "use" { continue }  // The road.
-    shapes = List.filled_by(frames, frame => shapes_of(element, frame, pen))
-    sprites.push(Sprite { class: element.get("class") else "", frames: shapes })
+    if element.name == "defs" {
+      pairs = numbers(element.children[0].value("points"))
+      road = pairs.chunks(2).map(pair => pen.on_page(vec2(pair[0], pair[1])))
+    } else if element.name != "use" {
+      shapes = List.filled_by(frames, frame => shapes_of(element, frame, pen))
+      sprites.push(Sprite { class: element.get("class") else "", frames: shapes })
+    }
   }
 
-  Film { frames, seconds: timing?.seconds, sprites }
+  Film { frames, seconds: timing?.seconds, road, sprites }
 }
