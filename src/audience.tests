@@ -1,9 +1,9 @@
 // Checks the rules in NOTES.md on a picture as it's drawn. All that it knows is the route's steps
 // and what the player shows, so it doesn't share the layout's or the drawing's mistakes.
-import vectors { Vec2 }
+import vectors { Vec2, vec2 }
 import ./geometry { Point }
-import ./player { Film, Shape }
-import ./route { Route }
+import ./player { Film, Shape, Sprite }
+import ./route { Route, Way }
 
 // Allows for floating point alone.
 const epsilon = 0.000001
@@ -85,5 +85,84 @@ pub fn Show.check_journey(self) {
   expect reached == stays.size - 1
   for index, stay in stays {
     expect 0 <= stay.size - unpaused[index].size <= longest[index]
+  }
+}
+
+// A straight step of the route, and the sprite that was drawn for it.
+data Machine { from: Vec2<F64>, to: Vec2<F64>, diameter: F64, sprite: Sprite }
+
+fn Show.machines(self, way: Way, class: Str) -> List<Machine> {
+  sprites = @film.sprites_of(class)
+  var machines = List<Machine>(), from = in_pixels(@route.start)
+  for step in @route.steps {
+    :go(step_way, point) = step.action else continue
+    to = in_pixels(point)
+    if step_way == way {
+      machines.push(Machine { from, to, diameter: @diameter(), sprite: sprites[machines.size] })
+    }
+
+    from = to
+  }
+
+  expect machines.size == sprites.size
+  machines
+}
+
+// Returns the point that's so many diameters ahead of the step's middle, and to its left.
+fn Machine.at(self, ahead: F64, left: F64) -> Vec2<F64> {
+  heading = (@to - @from).normalize_or_zero() * @diameter
+  (@from + @to) / 2.0 + heading * ahead + vec2(heading.y, -heading.x) * left
+}
+
+// A position is rounded to a tenth of a pixel on each axis, and an angle to a tenth of a degree.
+fn Machine.rounding(self) -> F64 { 0.071 + 0.002 * @diameter }
+
+// The road is 1.2 diameters wide.
+fn Machine.doorway(self) -> Shape { Shape.line(@at(0.0, 0.6), @at(0.0, -0.6)) }
+
+// Its leaves have slid out of sight, and so have no length.
+fn Machine.is_wide_open(self, frame: Int) -> Bool {
+  @sprite.parts("leaf", frame).all(leaf => (leaf.corners[2] - leaf.corners[1]).length() < epsilon)
+}
+
+// Its leaves bar the road from edge to edge, but for a seam in the middle.
+fn Machine.is_shut(self, frame: Int) -> Bool {
+  leaves = @sprite.parts("leaf", frame)
+  [-0.6, -0.3, -0.02, 0.02, 0.3, 0.6].all(left => {
+    leaves.any(leaf => leaf.distance_to(@at(0.0, left)) < @rounding())
+  })
+}
+
+// Each door stands across the middle of its step. It's wide open whenever a copy would touch a shut
+// one, and it's shut unless a copy is near within a fifth of a second.
+pub fn Show.check_doors(self) {
+  journey = @journey()
+  slide_frames = @route.settings.fps.ceil_div(5)
+  for door in @machines(:door, "door") {
+    doorway = door.doorway()
+    var may_be_open = List.filled(@film.frames, false)
+    for age, position in journey {
+      if doorway.distance_to(position) < 0.6 * @diameter() - door.rounding() {
+        expect door.is_wide_open(age)
+      }
+
+      if (position - doorway.center()).length() < 1.2 * @diameter() + door.rounding() {
+        for frame in age + 1 - slide_frames..age + slide_frames {
+          may_be_open[frame.floor_mod(@film.frames)] = true
+        }
+      }
+    }
+
+    for frame in 0..@film.frames {
+      expect may_be_open[frame] or door.is_shut(frame)
+      for leaf in door.sprite.parts("leaf", frame) {
+        for corner in leaf.corners {
+          expect doorway.distance_to(corner) < 0.1 * @diameter() + door.rounding()
+        }
+      }
+
+      color: Text = if door.is_wide_open(frame) { "#5df2a0" } else { "#ff5a68" }
+      expect door.sprite.parts("light", frame).map(light => light.fill) == [color, color]
+    }
   }
 }

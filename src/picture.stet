@@ -71,6 +71,9 @@ fn placed(track: Track, point: Point, sprite: Str) -> Text {
   "<g transform='translate({coordinates(point)})'>{scaled(track, sprite)}</g>\n"
 }
 
+// Names a part of the picture, so that the tests can find it.
+fn named(class: Str, content: Str) -> Text { "<g class='{class}'>{content}</g>" }
+
 fn road(track: Track) -> Text {
   size = track.diameter
   points = track.points.map(point => coordinates(point)).join(" ")
@@ -134,7 +137,8 @@ fn door_sprite(door: Door, animation: Animation, reel: Reel) -> Text {
   light = reel.styled("fill", lights, "<circle cy='-21' r='13' stroke='{night}' stroke-width='5'/>")
   [door.heading, door.heading + pi]
     .map(angle => {
-      "<g transform='rotate({degrees(angle)}) translate(0,-60)'>{leaf}{post}{light}</g>"
+      parts = named("leaf", leaf) + post + named("light", light)
+      "<g transform='rotate({degrees(angle)}) translate(0,-60)'>{parts}</g>"
     })
     .join("")
 }
@@ -204,7 +208,7 @@ pub fn draw(layout: Layout, animation: Animation, reel: Reel) -> Text {
   for lift in layout.lifts { drawing += shaft(track, lift) }
   for lift in layout.lifts { drawing += moving_car(lift, animation, reel) }
   for door in layout.doors {
-    drawing += placed(track, door.center, door_sprite(door, animation, reel))
+    drawing += named("door", placed(track, door.center, door_sprite(door, animation, reel)))
   }
 
   for stile in layout.turnstiles {

@@ -64,3 +64,31 @@ test "copies that are as close as they may be are drawn touching, and no larger"
   show.check_copies()
   show.check_journey()
 }
+
+// Steps of 100 pixels or so from 0 0, in each direction.
+const headings: List<(Int, Int)> = [
+  (100, 0),
+  (0, 100),
+  (-100, 0),
+  (0, -100),
+  (90, 40),
+  (-30, 95),
+  (-70, -70),
+  (60, -85),
+]
+
+// A straight road, with a machine in the middle of it.
+fn road_through(way: Str, heading: (Int, Int)) -> Text {
+  (x, y) = heading
+  "start {-x} {-y}\nwalk 0 0\n{way} {x} {y}\nwalk {2 * x} {2 * y}"
+}
+
+test "a door is drawn across its road, and opens for each copy, whichever way the road runs" {
+  settings = each("loop 40", "loop 1", "size 60\nfps 12")
+  show_of("{settings}\n{road_through("door", each(headings))}").check_doors()
+}
+
+test "a door is drawn open for a copy that crosses its road, or that comes back through it" {
+  onward = each("walk 50 60\nwalk 50 -60", "walk 0 0")
+  show_of("loop 90\nstart 0 0\ndoor 100 0\n{onward}").check_doors()
+}

@@ -19,8 +19,32 @@ pub fn Shape.extent_from(self, point: Vec2<F64>) -> F64 {
   farthest + @radius
 }
 
+// A line with no width.
+pub fn Shape.line(from: Vec2<F64>, to: Vec2<F64>) -> Shape {
+  Shape { class: "", fill: "", corners: [from, to], radius: 0.0 }
+}
+
+// How far a point is outside the shape. It's negative if the point is inside.
+pub fn Shape.distance_to(self, point: Vec2<F64>) -> F64 {
+  var nearest = F64.infinity(), turns = 0
+  for index, from in @corners {
+    edge = @corners[(index + 1) % @corners.size] - from
+    toward = point - from
+    fraction = if edge.length() > 0 { toward.dot(edge) / edge.length_squared() } else { 0.0 }
+    nearest = min(nearest, (toward - edge * fraction.clamp(0, 1)).length())
+    if edge.cross(toward) > 0 { turns += 1 } else if edge.cross(toward) < 0 { turns -= 1 }
+  }
+
+  is_inside = @corners.size > 2 and turns.abs() == @corners.size
+  (if is_inside { -nearest } else { nearest }) - @radius
+}
+
 // One thing in the picture, such as a door or a traveler, and its visible shapes in each frame.
 pub data Sprite { class: Text, frames: List<List<Shape>> }
+
+pub fn Sprite.parts(self, class: Str, frame: Int) -> List<Shape> {
+  @frames[frame.floor_mod(@frames.size)].filter(shape => shape.class == class)
+}
 
 // The sprites are in the order that they're painted. A still has one frame, and no duration.
 pub data Film { frames: Size, seconds: F64?, road: List<Vec2<F64>>, sprites: List<Sprite> }
