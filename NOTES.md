@@ -27,7 +27,8 @@
 - A lift is busy from when a copy comes near the car until the empty car is back. A pause in the car
   or beside it counts.
 - A turnstile stands on the traveler's left, and serves one copy at a time.
-- A door opens for any copy that's near, from any side, and stays open if they come too often.
+- A door opens for any copy that's near, from any side, and stays open if they come too often. For
+  a traveler that's fast enough to hop through it between two frames, it opens from further away.
 - Copies appear and vanish under a roof at each end, where they still mustn't overlap.
 - A copy's color shows how far along the route it is, and it shuts its eyes while it pauses.
 - A setting may be on any line, but only once. One spot can't have two waits.

@@ -134,10 +134,16 @@ fn Machine.is_shut(self, frame: Int) -> Bool {
 }
 
 // Each door stands across the middle of its step. It's wide open whenever a copy would touch a shut
-// one, and it's shut unless a copy is near within a fifth of a second.
+// one, and on one side or the other of each move through it. It's shut unless a copy is near within
+// a fifth of a second.
 pub fn Show.check_doors(self) {
   journey = @journey()
   slide_frames = @route.settings.fps.ceil_div(5)
+  var near = 1.2 * @diameter()
+  for age in 1..journey.size {
+    near = max(near, 0.6 * @diameter() + (journey[age] - journey[age - 1]).length() / 2 + 0.1)
+  }
+
   for door in @machines(:door, "door") {
     doorway = door.doorway()
     var may_be_open = List.filled(@film.frames, false)
@@ -146,7 +152,12 @@ pub fn Show.check_doors(self) {
         expect door.is_wide_open(age)
       }
 
-      if (position - doorway.center()).length() < 1.2 * @diameter() + door.rounding() {
+      move = Shape.line(journey[max(age - 1, 0)], position)
+      if move.distance_to(doorway.center()) < 0.6 * @diameter() - door.rounding() {
+        expect door.is_wide_open(age - 1) or door.is_wide_open(age)
+      }
+
+      if (position - doorway.center()).length() < near + door.rounding() {
         for frame in age + 1 - slide_frames..age + slide_frames {
           may_be_open[frame.floor_mod(@film.frames)] = true
         }

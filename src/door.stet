@@ -5,7 +5,7 @@ import ./geometry { Length, Point }
 pub data Door {
   center: Point,
   heading: F64,        // The direction of the road through it, in radians.
-  reach: Length,       // A traveler whose center is this close could touch a leaf.
+  reach: Length,       // It opens for a traveler whose center is this close.
   slide_frames: Size,  // How long it takes to open or close.
 }
 
@@ -27,7 +27,7 @@ fn Door.is_needed(self, animation: Animation, frame: Int) -> Bool {
 
 // Returns how far open the door is, from 0 for shut to `slide_frames` for wide open.
 pub fn Door.opening_in(self, animation: Animation, frame: Int) -> Size {
-  // It's wide open whenever any copy could touch it.
+  // It's wide open whenever any copy is within its reach.
   claim every laps in 0..animation.most_copies() {
     if animation.point_in(frame, laps) is some(point) and point.is_within(@reach, @center) {
       result == @slide_frames

@@ -18,3 +18,8 @@ test "a door opens again when the route comes back past it" {
   text = "size 10\nloop 50\nstart 0 0\ndoor 80 0\nwalk 40 32\nwalk 40 -40"
   expect openings(text) == "00001234555554321000000000000000000123455555432100"
 }
+
+test "a door opens for the longest hop that there can be" {
+  steps = "start -100000 -100000\ndoor 100000 100000"
+  expect openings("fps 1\nspeed 100000\nloop 6\nsize {each(1, 100)}\n{steps}") == "011000"
+}

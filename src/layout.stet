@@ -2,7 +2,7 @@
 import math { pi }
 import vectors { Vec2, vec2 }
 import ./door { Door }
-import ./geometry { Point, angle_of, units_per_pixel }
+import ./geometry { Length, Point, angle_of, units_per_pixel }
 import ./lift { Lift }
 import ./route { Mistake, Route, Settings, Way }
 import ./track { Hold, Track, Wait }
@@ -91,19 +91,40 @@ fn Layout.follow(edit self, way: Way, arc: Arc, line: Int) -> Leg {
   Leg { way, arc, line, first, last: @last_place() }
 }
 
-fn Layout.add_door(edit self, arc: Arc) {
-  @doors.push(Door {
-    center: Point.nearest(arc.position(0.5)) else panic("both ends are on the page"),
-    heading: angle_of(arc.final_heading()),
-    reach: @track.diameter * 12 / 10,
-    slide_frames: @settings.fps.ceil_div(5),
-  })
-}
-
 fn distance_to_line(point: Point, line: Arc) -> F64 {
   along = line.to - line.from
   fraction = (point.vector() - line.from).dot(along) / along.length_squared()
   (point.vector() - line.position(fraction.clamp(0, 1))).length()
+}
+
+// A door opens for a copy that could touch a leaf. A fast one could hop through the doorway without
+// ever coming that close, so the reach also takes in the nearer end of each such move.
+fn door_reach(track: Track, center: Point) -> Length {
+  var reach = track.diameter * 12 / 10
+  for place in 1..track.points.size {
+    move = Arc {
+      from: track.points[place - 1].vector(),
+      to: track.points[place].vector(),
+      turn: 0.0,
+    }
+
+    if move.from != move.to and distance_to_line(center, move) < F64(track.diameter) * 0.6 {
+      nearer = min((move.from - center.vector()).length(), (move.to - center.vector()).length())
+      reach = max(reach, 1 + (nearer.floor().to_int() else panic("both ends are on the page")))
+    }
+  }
+
+  reach
+}
+
+fn Layout.add_door(edit self, arc: Arc) {
+  center = Point.nearest(arc.position(0.5)) else panic("both ends are on the page")
+  @doors.push(Door {
+    center,
+    heading: angle_of(arc.final_heading()),
+    reach: door_reach(@track, center),
+    slide_frames: @settings.fps.ceil_div(5),
+  })
 }
 
 // Gives a machine the run of places that are within its reach, which has to be the only such run.

@@ -92,3 +92,16 @@ test "a door is drawn open for a copy that crosses its road, or that comes back 
   onward = each("walk 50 60\nwalk 50 -60", "walk 0 0")
   show_of("loop 90\nstart 0 0\ndoor 100 0\n{onward}").check_doors()
 }
+
+test "a door opens for a copy that's so fast that it hops through between two frames" {
+  show_of(
+    each(
+      "fps 12\nsize 10\nspeed 300\nstart 0 0\ndoor 125 0",
+      "size 1\nstart 0 0\ndoor 100 0",
+      "fps 1\nstart 0 0\ndoor 0 100",
+      // It stops in the doorway on the way out, and hops through on the way back.
+      "fps 1\nstart 0 0\ndoor 200 0\nwalk 140 0\nwalk 60 0",
+      "fps 1\nspeed 100000\nstart -100000 -100000\ndoor 100000 100000",
+    )
+  ).check_doors()
+}
