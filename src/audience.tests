@@ -177,3 +177,46 @@ pub fn Show.check_doors(self) {
     }
   }
 }
+
+// How far the arm that barred the road has been pushed along it, in degrees.
+fn Machine.turn_in(self, frame: Int) -> F64 {
+  [hub, tip] = @sprite.parts("arm", frame)[0].corners else panic("an arm is a line")
+  (ahead, right) = (@at(1.0, 0.0) - @at(0.0, 0.0), @at(0.0, -1.0) - @at(0.0, 0.0))
+  (tip - hub).dot(ahead).atan2((tip - hub).dot(right)).to_degrees()
+}
+
+// Each turnstile stands to the left of its step's middle, and bars the road when nobody is near. A
+// copy only ever pushes it forward, and never touches it.
+pub fn Show.check_turnstiles(self) {
+  journey = @journey()
+  for stile in @machines(:turnstile, "turnstile") {
+    hub = stile.at(0.0, 0.7)
+    for frame in 0..@film.frames {
+      (hubs, arms) = (stile.sprite.parts("hub", frame), stile.sprite.parts("arm", frame))
+      expect hubs.size == 1 and (hubs[0].center() - hub).length() < stile.rounding()
+      expect arms.size == 3
+
+      copies = @copies_in(frame)
+      for figure in copies {
+        for part in hubs + arms {
+          expect part.distance_to(figure.center) > figure.radius - 2 * stile.rounding()
+        }
+      }
+
+      if copies.all(figure => (figure.center - hub).length() > 1.6 * @diameter() + epsilon) {
+        for left in [0.5, 0.0, -0.35] {
+          expect arms.any(arm => arm.distance_to(stile.at(0.0, left)) < stile.rounding())
+        }
+      }
+    }
+
+    var turns = List<F64>()
+    for age, position in journey {
+      if (position - hub).length() < 1.5 * @diameter() { turns.push(stile.turn_in(age)) }
+    }
+
+    // As the copy passes the hub, it's halfway between two arms.
+    expect turns.any(turn => (turn - 60).abs() < 0.15)
+    expect every k in 1..turns.size { turns[k - 1] <= turns[k] }
+  }
+}

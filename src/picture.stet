@@ -171,8 +171,8 @@ fn turnstile_sprite(stile: Turnstile, animation: Animation, reel: Reel) -> Text 
   """
     <g transform='rotate({degrees(angle_of(stile.ahead))}) translate(0,-{offset})'>
     <circle r='{tip}' fill='{chalk}' fill-opacity='.16' stroke='{curb}' stroke-width='5'/>
-    <g stroke='{steel}' stroke-width='12'>{reel.moved(:rotate, turns, arms)}</g>
-    <circle r='19' fill='{brass}'/></g>
+    <g class='arm' stroke='{steel}' stroke-width='12'>{reel.moved(:rotate, turns, arms)}</g>
+    <circle class='hub' r='19' fill='{brass}'/></g>
     """
 }
 
@@ -212,7 +212,8 @@ pub fn draw(layout: Layout, animation: Animation, reel: Reel) -> Text {
   }
 
   for stile in layout.turnstiles {
-    drawing += placed(track, track.points[stile.middle], turnstile_sprite(stile, animation, reel))
+    rotor = turnstile_sprite(stile, animation, reel)
+    drawing += named("turnstile", placed(track, track.points[stile.middle], rotor))
   }
 
   for laps in 0..animation.most_copies() {

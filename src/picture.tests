@@ -105,3 +105,12 @@ test "a door opens for a copy that's so fast that it hops through between two fr
     )
   ).check_doors()
 }
+
+test "a turnstile is drawn on the left and turns with each copy, whichever way the road runs" {
+  settings = each("loop 40", "loop 1", "size 30\nfps 12", "speed 5000")
+  show_of("{settings}\n{road_through("turnstile", each(headings))}").check_turnstiles()
+}
+
+test "a turnstile isn't drawn through a road that runs as close behind it as it may" {
+  show_of("size 20\nstart 0 0\nturnstile 60 0\nwalk 90 -46\nwalk -30 -46").check_turnstiles()
+}
