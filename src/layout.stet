@@ -127,17 +127,22 @@ fn Layout.add_door(edit self, arc: Arc) {
   })
 }
 
+// Rounding a point can move it by 0.71 units, so a slow traveler's distance can wobble by twice
+// that.
+const wobble = 1.5
+
 // Gives a machine the run of places that are within its reach, which has to be the only such run.
 fn Layout.add_hold(
   edit self,
   leg: Leg,
-  is_in_reach: fn(Point) -> Bool,
+  distance: fn(Point) -> F64,
+  reach: F64,
   reset_frames: Size,
 ) -> Hold {
-  first = @track.points.find_where(point => is_in_reach(point)) else panic("the leg is in reach")
-  last =
-    @track.points.find_last_where(point => is_in_reach(point)) else panic("the leg is in reach")
-  if not @track.points[first..=last].all(point => is_in_reach(point)) { fail leg.obstructed() }
+  distances = @track.points.map(point => distance(point))
+  first = distances.find_where(away => away < reach) else panic("the leg is in reach")
+  last = distances.find_last_where(away => away < reach) else panic("the leg is in reach")
+  if not distances[first..=last].all(away => away < reach + wobble) { fail leg.obstructed() }
 
   hold = Hold { first, last, reset_frames }
   @track.holds.push(hold)
@@ -147,7 +152,7 @@ fn Layout.add_hold(
 
 fn Layout.add_lift(edit self, leg: Leg) {
   reach = F64(@track.diameter) * 1.25
-  hold = @add_hold(leg, point => distance_to_line(point, leg.arc) < reach, leg.last - leg.first)
+  hold = @add_hold(leg, point => distance_to_line(point, leg.arc), reach, leg.last - leg.first)
 
   // The steps on and off have to stay near the shaft's ends, and not run along it.
   for place in hold.first..=hold.last {
@@ -172,7 +177,9 @@ fn Layout.add_turnstile(edit self, leg: Leg) {
 
   ahead = leg.arc.final_heading().normalize() else panic("a step has some length")
   hub = leg.arc.position(0.5) + rotated(ahead, -pi / 2) * (turnstile.hub_offset * diameter)
-  hold = @add_hold(leg, point => (point.vector() - hub).length() < turnstile.reach * diameter, 0)
+  hold = @add_hold(leg, point => (point.vector() - hub).length(), turnstile.reach * diameter, 0)
+  if hold.first < leg.first or hold.last > leg.last { fail leg.obstructed() }
+
   @turnstiles.push(Turnstile { middle: (leg.first + leg.last) / 2, ahead, hold })
 }
 

@@ -64,3 +64,15 @@ test "refuses a turnstile with too little road, or with the route through its ro
   expect mistake_in("start 0 0\nturnstile 72 0\nwalk 72 -40\nwalk 0 -40")
     == "2: another part of the route runs through this turnstile"
 }
+
+test "a crawling traveler that wobbles at the edge of a machine's reach isn't running through it" {
+  steps =
+    each("size 5\nturnstile -1 16", "size 1\nturnstile -4 -1", "size 5\nlift -1 11\nwalk 12 4")
+  expect mistake_in("speed 1\nstart 0 0\n{steps}") == "no mistake"
+}
+
+test "refuses a route that turns back through a turnstile, however small" {
+  size = each(1, 2, 24)
+  expect mistake_in("start 0 0\nturnstile {3 * size} 0\nwalk 0 0\nsize {size}\nspeed 5")
+    == "2: another part of the route runs through this turnstile"
+}
