@@ -89,19 +89,30 @@ pub fn Show.check_journey(self) {
 }
 
 // A straight step of the route, and the sprite that was drawn for it.
-data Machine { from: Vec2<F64>, to: Vec2<F64>, diameter: F64, sprite: Sprite }
+data Machine {
+  from: Vec2<F64>,
+  to: Vec2<F64>,
+  entered: Size,  // A copy's age when it reaches `from`.
+  left: Size,     // Its age when it reaches `to`.
+  diameter: F64,
+  sprite: Sprite,
+}
 
 fn Show.machines(self, way: Way, class: Str) -> List<Machine> {
   sprites = @film.sprites_of(class)
-  var machines = List<Machine>(), from = in_pixels(@route.start)
+  spots = @journey().map(spot)
+  var machines = List<Machine>(), from = in_pixels(@route.start), entered: Size = 0
   for step in @route.steps {
     :go(step_way, point) = step.action else continue
     to = in_pixels(point)
+    left = entered + (spots[entered..].find(spot(to)) else panic("it's missed"))
     if step_way == way {
-      machines.push(Machine { from, to, diameter: @diameter(), sprite: sprites[machines.size] })
+      sprite = sprites[machines.size]
+      machines.push(Machine { from, to, entered, left, diameter: @diameter(), sprite })
     }
 
     from = to
+    entered = left
   }
 
   expect machines.size == sprites.size
@@ -219,4 +230,77 @@ pub fn Show.check_turnstiles(self) {
     expect turns.any(turn => (turn - 60).abs() < 0.15)
     expect every k in 1..turns.size { turns[k - 1] <= turns[k] }
   }
+}
+
+// Each lift's car carries every copy from one end of its step to the other, and waits while the
+// copy steps on and off. It stays in its shaft, and goes back no faster than it came.
+pub fn Show.check_lifts(self) {
+  journey = @journey()
+  shafts = @film.sprites_of("shaft")
+  for index, lift in @machines(:lift, "car") {
+    ride = Shape.line(lift.from, lift.to)
+    cars = lift.sprite.frames.map(shapes => shapes[0])
+    var fastest = 0.0
+    for age, position in journey {
+      if ride.distance_to(position) > 1.2 * @diameter() { continue }
+      car = cars[age % cars.size]
+      expect car.distance_to(car.center()) < -@diameter() / 2
+      expect spot(car.center()) == spot(journey[age.clamp(lift.entered, lift.left)])
+      if lift.entered < age <= lift.left {
+        fastest = max(fastest, (position - journey[age - 1]).length())
+      }
+    }
+
+    // The shaft's angle is rounded, which shows more in a long one.
+    shaft = shafts[index].frames[0][0]
+    rounding = 2 * lift.rounding() + 0.001 * (lift.to - lift.from).length()
+    for frame, car in cars {
+      expect ride.distance_to(car.center()) < lift.rounding()
+      expect car.corners.all(corner => shaft.distance_to(corner) < rounding - car.radius)
+      expect (cars[(frame + 1) % cars.size].center() - car.center()).length() < fastest + epsilon
+    }
+  }
+}
+
+// Only a roof is painted over a copy, and one hides it as it appears and as it vanishes. Each wait
+// is marked, and nothing runs off the page.
+pub fn Show.check_scenery(self) {
+  var layers = @film.sprites.map(sprite => sprite.class)
+  layers.dedup()
+  order: List<Text> = ["wait", "shaft", "car", "door", "turnstile", "traveler", "roof"]
+  expect layers == order.filter(class => layers.has(class))
+
+  journey = @journey()
+  [first, last] = @film.sprites_of("roof") else panic("there should be two roofs")
+  expect first.frames[0][0].distance_to(journey[0]) < -@diameter() / 2
+  expect last.frames[0][0].distance_to(journey[journey.size - 1]) < -@diameter() / 2
+
+  var waits = List<Vec2<F64>>(), here = @route.start
+  for step in @route.steps {
+    match step.action {
+      :go(_, to) => here = to
+      :wait(_) => waits.push(spot(in_pixels(here)))
+    }
+  }
+
+  expect @film.sprites_of("wait").map(mark => spot(mark.frames[0][0].center())) == waits
+
+  (low, high) = (@film.page.corners[0], @film.page.corners[2])
+  for sprite in @film.sprites {
+    for shape in sprite.frames[0] {
+      for corner in shape.corners {
+        margins = (corner - low).min(high - corner)
+        expect min(margins.x, margins.y) >= shape.radius
+      }
+    }
+  }
+}
+
+pub fn Show.check_all(self) {
+  @check_copies()
+  @check_journey()
+  @check_doors()
+  @check_turnstiles()
+  @check_lifts()
+  @check_scenery()
 }

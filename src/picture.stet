@@ -202,10 +202,10 @@ pub fn draw(layout: Layout, animation: Animation, reel: Reel) -> Text {
   track = animation.track
   var drawing = road(track)
   for wait in track.waits {
-    drawing += placed(track, track.points[wait.place], wait_mark)
+    drawing += named("wait", placed(track, track.points[wait.place], wait_mark))
   }
 
-  for lift in layout.lifts { drawing += shaft(track, lift) }
+  for lift in layout.lifts { drawing += named("shaft", shaft(track, lift)) }
   for lift in layout.lifts { drawing += moving_car(lift, animation, reel) }
   for door in layout.doors {
     drawing += named("door", placed(track, door.center, door_sprite(door, animation, reel)))
@@ -221,7 +221,7 @@ pub fn draw(layout: Layout, animation: Animation, reel: Reel) -> Text {
   }
 
   for place in [0, track.points.size - 1] {
-    drawing += placed(track, track.points[place], roof(color_at(track, place)))
+    drawing += named("roof", placed(track, track.points[place], roof(color_at(track, place))))
   }
 
   page(track, drawing)

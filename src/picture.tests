@@ -114,3 +114,28 @@ test "a turnstile is drawn on the left and turns with each copy, whichever way t
 test "a turnstile isn't drawn through a road that runs as close behind it as it may" {
   show_of("size 20\nstart 0 0\nturnstile 60 0\nwalk 90 -46\nwalk -30 -46").check_turnstiles()
 }
+
+test "a car is drawn under each copy that rides it, whichever way the shaft runs" {
+  settings = each("loop 60", "loop 1", "size 50\nfps 12", "speed 5000")
+  show_of("{settings}\n{road_through("lift", each(headings))}").check_lifts()
+}
+
+test "a copy shuts its eyes just while it pauses" {
+  show = show_of("start 0 0\nwalk 200 0\nwalk 200 100\nwait 9\nwalk 100 100\nwalk 100 -100")
+  var squinting = List<Int>()
+  for age, shapes in show.film.sprites_of("traveler").flat_map(sprite => sprite.frames) {
+    if shapes is [_disc, eye, ..] and (eye.corners[1] - eye.corners[0]).length() < 1 {
+      squinting.push(age)
+    }
+  }
+
+  expect squinting == [76, 77, 78, 79, 80, 81, 82, 83, 84]
+}
+
+const commute: [u8] = embed "../examples/commute.route"
+
+test "the example is drawn by all the rules" {
+  show = show_of(commute.utf8() else panic("the example is text"))
+  expect show.film.frames == 50 and show.journey().size == 1536
+  show.check_all()
+}

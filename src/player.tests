@@ -47,7 +47,13 @@ pub fn Sprite.parts(self, class: Str, frame: Int) -> List<Shape> {
 }
 
 // The sprites are in the order that they're painted. A still has one frame, and no duration.
-pub data Film { frames: Size, seconds: F64?, road: List<Vec2<F64>>, sprites: List<Sprite> }
+pub data Film {
+  frames: Size,
+  seconds: F64?,
+  page: Shape,
+  road: List<Vec2<F64>>,
+  sprites: List<Sprite>,
+}
 
 pub fn Film.sprites_of(self, class: Str) -> List<Sprite> {
   @sprites.filter(sprite => sprite.class == class)
@@ -141,6 +147,10 @@ fn lines_of(path: Str) -> List<[Vec2<F64>; 2]> {
   lines
 }
 
+fn corners_of(low: Vec2<F64>, high: Vec2<F64>) -> [Vec2<F64>; 4] {
+  [low, vec2(high.x, low.y), high, vec2(low.x, high.y)]
+}
+
 fn length_of(element: Element, attribute: Str) -> F64 { number(element.get(attribute) else "0") }
 
 fn shapes_of(element: Element, frame: Size, outer: Pen) -> List<Shape> {
@@ -161,7 +171,7 @@ fn shapes_of(element: Element, frame: Size, outer: Pen) -> List<Shape> {
       low = vec2(length_of(element, "x") + rounding, length_of(element, "y") + rounding)
       size = vec2(length_of(element, "width"), length_of(element, "height"))
       high = low + size - vec2(2 * rounding, 2 * rounding)
-      [pen.shape([low, vec2(high.x, low.y), high, vec2(low.x, high.y)], rounding)]
+      [pen.shape(corners_of(low, high), rounding)]
     }
     "path" => lines_of(element.value("d")).map(line => pen.shape(line, 0.0))
     else => panic("unknown element {element.name}")
@@ -174,7 +184,8 @@ pub fn play(svg: Str) -> Film {
   view = numbers(root.value("viewBox"))
   scale = length_of(root, "width") / view[2]
   expect length_of(root, "height") / view[3] == scale
-  pen = Pen { right: vec2(scale, 0.0), down: vec2(0.0, scale) }.inside(drawing, 0)
+  page_pen = Pen { right: vec2(scale, 0.0), down: vec2(0.0, scale) }
+  pen = page_pen.inside(drawing, 0)
 
   frames = timing?.frames else 1
   var road = List<Vec2<F64>>(), sprites = List<Sprite>()
@@ -188,5 +199,12 @@ pub fn play(svg: Str) -> Film {
     }
   }
 
-  Film { frames, seconds: timing?.seconds, road, sprites }
+  (low, high) = (vec2(view[0], view[1]), vec2(view[0] + view[2], view[1] + view[3]))
+  Film {
+    frames,
+    seconds: timing?.seconds,
+    page: page_pen.shape(corners_of(low, high), 0.0),
+    road,
+    sprites,
+  }
 }
