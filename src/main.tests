@@ -1,4 +1,5 @@
 // These tests run the real main on a simulated machine.
+import random
 import server/scenarios { CommandResult, read_file, run_command, write_file }
 import ./audience
 import ./player
@@ -131,4 +132,57 @@ test "any route is drawn, or is refused with a message" (extreme: Extreme, moves
   svg = picture.draw(laid_out, animation, Reel.still(3))
   expect svg.ends_with("</svg>\n") and not svg.contains("NaN") and not svg.contains("inf")
   expect report.describe(laid_out, animation).starts_with("Loop: ")
+}
+
+// A route of a few steps, with any settings that keep its picture small. The lengths follow the
+// speed, so the traveler may crawl by less than the rounding, or hop by far more than its size.
+fn random_route(seed: u64) -> Text {
+  var rng = random.new(seed)
+  fps = [1, 12, 25, 25, 60][rng.below(5)]
+  span = [5, 30, 200, 200, 3000][rng.below(5)]
+  size = 1 + rng.below(span / 4)
+  speed = max(span * fps / [1, 4, 15, 30, 60][rng.below(5)], 1)
+  var text = "fps {fps}\nsize {size}\nspeed {speed}\nloop {1 + rng.below(40)}\nstart 0 0\n"
+  var x = 0, y = 0
+  for _ in 0..1 + rng.below(6) {
+    if rng.below(2) == 0 { text += "wait {1 + rng.below(30)}\n" }
+    x += rng.below(2 * span + 1) - span
+    y += rng.below(2 * span + 1) - span
+    text += "{route.Way.all[rng.below(route.Way.all.size)].name} {x} {y}\n"
+  }
+
+  text
+}
+
+// Checks a route's picture and its report, or returns none if the route is refused.
+fn checked_show(text: Str) -> audience.Show? {
+  printed = run_command("-", input: text)
+  if printed.exit_code == 1 and printed.stderr.starts_with("queueing: line ") { return none }
+  expect printed.exit_code == 0
+  show = audience.watch(text, printed.stdout)
+  show.check_all()
+  expect printed.stderr.starts_with("Loop: {show.film.frames.with_commas()} frame")
+  expect printed.stderr.contains("\nJourney: {show.journey().size.with_commas()} frame")
+  show
+}
+
+test "any route that's accepted is drawn by all the rules" (seed: u64) with scenarios {
+  with_tool(() => _ = checked_show(random_route(seed)))
+}
+
+// The test above would pass if every route were refused, or if none had a machine.
+test "many random routes are accepted, with each kind of machine" with scenarios {
+  with_tool(() => {
+    var accepted = 0, with_sprite = Map<Text, Int>()
+    for seed in 0..300 {
+      show = checked_show(random_route(u64(seed))) else continue
+      accepted += 1
+      for class in Set.of(show.film.sprites.map(sprite => sprite.class)) {
+        with_sprite.increment(class)
+      }
+    }
+
+    expect accepted > 100
+    expect ["door", "car", "turnstile", "wait"].all(class => (with_sprite.get(class) else 0) > 30)
+  })
 }
