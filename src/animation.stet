@@ -23,6 +23,14 @@ pub spec fn is_clear(track: Track, journey: [Size], loop_frames: LoopFrames) -> 
   }
 }
 
+// No animation of this track works in a shorter loop, from the one that was asked for, whatever its
+// pauses.
+pub spec fn Animation.is_shortest_from(self, asked: Int) -> Bool {
+  @loop_frames >= asked and every other: Animation {
+    if other.track == @track and other.loop_frames >= asked { @loop_frames <= other.loop_frames }
+  }
+}
+
 pub spec fn meets(track: Track, journey: [Size], age: Int, other: Int) -> Bool {
   0 <= age < journey.size
     and 0 <= other < journey.size

@@ -53,14 +53,7 @@ fn pauses_for(track: Track, crossings: [Crossing], loop_frames: LoopFrames) -> L
 
 // This always ends, since a long enough loop has only one copy on the route at a time.
 pub fn fold(track: Track, asked: LoopFrames) -> Animation {
-  claim result.track == track and result.loop_frames >= asked
-
-  // No animation of this track works in a shorter loop, whatever its pauses.
-  claim every other: Animation {
-    if other.track == track and other.loop_frames >= asked {
-      result.loop_frames <= other.loop_frames
-    }
-  }
+  claim result.track == track and result.is_shortest_from(asked)
 
   crossings = find_crossings(track)
   var loop_frames = asked

@@ -194,6 +194,11 @@ fn Layout.add_wait(edit self, longest: Size, line: Int) {
 }
 
 pub fn lay_out(route: Route) -> Layout {
+  // The size that's kept apart is the route's.
+  claim if succeeds {
+    result.settings == route.settings and result.track.diameter == route.settings.diameter
+  }
+
   track = Track { diameter: route.settings.diameter, points: [route.start], waits: [] }
   var layout = Layout { settings: route.settings, track, point_lines: [route.start_line] }
   var here = route.start, heading: Vec2<F64>? = none, legs = List<Leg>()

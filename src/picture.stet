@@ -199,6 +199,11 @@ fn page(track: Track, drawing: Str) -> Text {
 }
 
 pub fn draw(layout: Layout, animation: Animation, reel: Reel) -> Text {
+  // What's drawn is this layout's shortest loop, and either all of it or a still.
+  proved require animation.track == layout.track
+  proved require animation.is_shortest_from(layout.settings.loop_frames)
+  proved require reel.is_still() or reel.is_loop(animation.loop_frames, layout.settings.fps)
+
   track = animation.track
   var drawing = road(track)
   for wait in track.waits {

@@ -3,20 +3,27 @@
 import ./geometry { Point }
 
 // The frames to show, which are a whole loop or a single still.
-pub type Reel { pub readonly frames: List<Int>, duration: Text }
+pub type Reel { pub readonly frames: List<Int>, pub readonly fps: Size? }
 
 pub fn Reel.looping(loop_frames: Size, fps: Size) -> Reel {
-  seconds = F64(loop_frames) / F64(fps)
-  Reel { frames: List.filled_by(loop_frames, frame => frame), duration: "{seconds}s" }
+  Reel { frames: List.filled_by(loop_frames, frame => frame), fps }
 }
 
-pub fn Reel.still(frame: Int) -> Reel { Reel { frames: [frame], duration: "" } }
+pub fn Reel.still(frame: Int) -> Reel { Reel { frames: [frame], fps: none } }
+
+pub spec fn Reel.is_still(self) -> Bool { @fps is none and @frames.size == 1 }
+
+// It shows each frame of a loop once, in order, at this rate.
+pub spec fn Reel.is_loop(self, loop_frames: Int, fps: Int) -> Bool {
+  @fps == fps and @frames.size == loop_frames and every k in 0..loop_frames { @frames[k] == k }
+}
 
 // Discrete values show only the frames that were checked, and nothing in between. Every part has
 // the same duration and number of values, so that none can drift from the others.
 fn Reel.animate(self, element: Str, values: [Text]) -> Text {
   if values.all(value => value == values[0]) { return "" }
-  timing = "calcMode='discrete' dur='{@duration}' repeatCount='indefinite'"
+  seconds = F64(@frames.size) / F64(@fps else panic("a still has only one value"))
+  timing = "calcMode='discrete' dur='{seconds}s' repeatCount='indefinite'"
   "<{element} {timing} values='{values.join(";")}'/>\n"
 }
 
