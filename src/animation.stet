@@ -90,12 +90,24 @@ pub fn Animation.point_in(self, frame: Int, laps: Size) -> Point? {
 
 // Returns the age of the copy that most recently entered a machine.
 pub fn Animation.latest_age_at(self, hold: Hold, frame: Int) -> Size {
+  claim result == age_since(arrival_at(@track, @pauses, hold.first), @loop_frames, frame)
+
   entered = @track.arrival(@pauses, hold.first)
   entered + (frame.floor_mod(@loop_frames) - entered).floor_mod(@loop_frames)
 }
 
+// The age in a frame of the youngest copy that's at least `least_age` old.
+pub spec fn age_since(least_age: Int, loop_frames: LoopFrames, frame: Int) -> Int {
+  claim least_age <= result < least_age + loop_frames
+
+  least_age + (frame.floor_mod(loop_frames) - least_age).floor_mod(loop_frames)
+}
+
 // Returns the place of the copy that's in a machine, or none if it's empty.
 pub fn Animation.place_in_hold(self, hold: Hold, frame: Int) -> Size? {
+  // The loop only leaves time for the track's own machines.
+  proved require @track.holds.has(hold)
+
   age = @latest_age_at(hold, frame)
   if age < @track.arrival(@pauses, hold.last + 1) { @journey[age] } else { none }
 }
@@ -156,7 +168,21 @@ pub proof fn hold_finds_its_copy(
     == age - entered
 }
 
-proof fn journey_has(animation: Animation, place: Int, age: Int) {
+// In the next frame that copy is a frame older, unless the one behind it has come of age.
+pub proof fn age_since_advances(least_age: Int, loop_frames: LoopFrames, frame: Int) {
+  spec older = age_since(least_age, loop_frames, frame) + 1
+  claim age_since(least_age, loop_frames, frame + 1)
+    == if older < least_age + loop_frames { older } else { least_age }
+
+  spec now = frame.floor_mod(loop_frames)
+  prove (frame + 1).floor_mod(loop_frames) == if now + 1 < loop_frames { now + 1 } else { 0 }
+  spec since = (now - least_age).floor_mod(loop_frames)
+  prove (now + 1 - least_age).floor_mod(loop_frames)
+    == if since + 1 < loop_frames { since + 1 } else { 0 }
+  prove (loop_frames - least_age).floor_mod(loop_frames) == (0 - least_age).floor_mod(loop_frames)
+}
+
+pub proof fn journey_has(animation: Animation, place: Int, age: Int) {
   require is_at(animation.track, animation.pauses, place, age)
   claim 0 <= age < animation.journey.size and animation.journey[age] == place
 

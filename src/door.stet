@@ -1,12 +1,13 @@
 // A sliding door. It opens for any copy that comes near, from any side, so it never holds one up.
 import ./animation { Animation }
 import ./geometry { Length, Point }
+import ./route { Amount }
 
 pub data Door {
   center: Point,
-  heading: F64,        // The direction of the road through it, in radians.
-  reach: Length,       // It opens for a traveler whose center is this close.
-  slide_frames: Size,  // How long it takes to open or close.
+  heading: F64,          // The direction of the road through it, in radians.
+  reach: Length,         // It opens for a traveler whose center is this close.
+  slide_frames: Amount,  // How long it takes to open or close.
 }
 
 fn Door.is_needed(self, animation: Animation, frame: Int) -> Bool {

@@ -19,6 +19,12 @@ pub data Layout {
   turnstiles: List<Turnstile> = [],
 }
 
+// The planner knows of every lift and turnstile, and so leaves time for it.
+pub spec fn Layout.holds_its_machines(self) -> Bool {
+  (every lift in @lifts { @track.holds.has(lift.hold) })
+    and every stile in @turnstiles { @track.holds.has(stile.hold) }
+}
+
 // A straight line or a circular arc. `turn` is how far the heading changes along it, in radians.
 data Arc { from: Vec2<F64>, to: Vec2<F64>, turn: F64 }
 
@@ -198,6 +204,8 @@ pub fn lay_out(route: Route) -> Layout {
   claim if succeeds {
     result.settings == route.settings and result.track.diameter == route.settings.diameter
   }
+
+  claim if succeeds { result.holds_its_machines() }
 
   track = Track { diameter: route.settings.diameter, points: [route.start], waits: [] }
   var layout = Layout { settings: route.settings, track, point_lines: [route.start_line] }

@@ -1,13 +1,17 @@
 // A lift with one car, which carries a copy along its shaft and then goes back empty for the next.
 import ./animation { Animation }
-import ./track { Hold }
+import ./track { Hold, arrival_at }
 
 // The ride runs from the place `boarding` to the place `landing`. The hold also covers the steps on
 // and off, and the trip back.
 pub data Lift { boarding: Size, landing: Size, hold: Hold }
+  where hold.first <= boarding <= landing <= hold.last and hold.reset_frames == landing - boarding
 
 // Returns the place on the ride where the car is.
 pub fn Lift.car_in(self, animation: Animation, frame: Int) -> Size {
+  proved require animation.track.holds.has(@hold)
+  claim @boarding <= result <= @landing
+
   if animation.place_in_hold(@hold, frame) is some(place) {
     return place.clamp(@boarding, @landing)
   }
@@ -26,4 +30,24 @@ pub proof fn car_is_there(lift: Lift, folded: Animation, frame: Int, laps: Size,
   }
 
   animation.hold_finds_its_copy(folded, lift.hold, frame, laps, age)
+}
+
+// The car never jumps, so it really does get back for each copy, and across the loop's seam too.
+pub proof fn car_never_jumps(lift: Lift, folded: Animation, frame: Int, next: Int) {
+  require folded.track.holds.has(lift.hold), next == frame + 1
+  claim if lift.car_in(folded, frame) returns car and lift.car_in(folded, next) returns later {
+    -1 <= later - car <= 1
+  }
+
+  hold = lift.hold
+  entered = arrival_at(folded.track, folded.pauses, hold.first)
+  gone = arrival_at(folded.track, folded.pauses, hold.last + 1)
+  animation.age_since_advances(entered, folded.loop_frames, frame)
+  track.journey_is_whole(folded.track, folded.pauses, folded.journey)
+
+  // A copy is at the hold's first place as it enters, and at its last place as it leaves.
+  track.arrivals_rise(folded.track, folded.pauses, hold.first, hold.first + 1)
+  track.arrivals_rise(folded.track, folded.pauses, hold.last, hold.last + 1)
+  animation.journey_has(folded, hold.first, entered)
+  animation.journey_has(folded, hold.last, gone - 1)
 }

@@ -156,6 +156,8 @@ fn shaft(track: Track, lift: Lift) -> Text {
 }
 
 fn moving_car(lift: Lift, animation: Animation, reel: Reel) -> Text {
+  proved require animation.track.holds.has(lift.hold)
+
   track = animation.track
   along = track.points[lift.landing].vector() - track.points[lift.boarding].vector()
   car = scaled(track, "<g transform='rotate({degrees(angle_of(along))})'>{lift_car}</g>")
@@ -164,6 +166,8 @@ fn moving_car(lift: Lift, animation: Animation, reel: Reel) -> Text {
 }
 
 fn turnstile_sprite(stile: Turnstile, animation: Animation, reel: Reel) -> Text {
+  proved require animation.track.holds.has(stile.hold)
+
   tip = (turnstile.arm_length * 100 - 6).to_fixed(0)  // The round cap adds the other 6.
   arms = [0, 120, 240].map(angle => "<path d='M0 0v{tip}' transform='rotate({angle})'/>").join("")
   turns = reel.frames.map(frame => degrees(-stile.turn_in(animation, frame)))
@@ -200,7 +204,7 @@ fn page(track: Track, drawing: Str) -> Text {
 
 pub fn draw(layout: Layout, animation: Animation, reel: Reel) -> Text {
   // What's drawn is this layout's shortest loop, and either all of it or a still.
-  proved require animation.track == layout.track
+  proved require animation.track == layout.track and layout.holds_its_machines()
   proved require animation.is_shortest_from(layout.settings.loop_frames)
   proved require reel.is_still() or reel.is_loop(animation.loop_frames, layout.settings.fps)
 

@@ -18,6 +18,7 @@ pub type Waits = List<Wait> where every k in 1..it.size { it[k - 1].place < it[k
 
 pub data Track { diameter: Length, points: List<Point>, waits: Waits, holds: List<Hold> = [] }
   where every wait in waits { wait.place < points.size }
+    and every hold in holds { hold.last < points.size }
 
 // Whether travelers at these two places would overlap.
 pub fn Track.overlaps(self, place: Size, other: Size) -> Bool {

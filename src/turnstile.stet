@@ -17,9 +17,12 @@ pub const least_road = 3
 
 // The hub is level with the place `middle`, on the traveler's left. `ahead` has a length of 1.
 pub data Turnstile { middle: Size, ahead: Vec2<F64>, hold: Hold }
+  where hold.first <= middle <= hold.last
 
 // Returns how far the rotor has turned, in radians. At 0, one arm bars the road.
 pub fn Turnstile.turn_in(self, animation: Animation, frame: Int) -> F64 {
+  proved require animation.track.holds.has(@hold)
+
   track = animation.track
   place = animation.place_in_hold(@hold, frame) else return 0.0
   offset = track.points[place].vector() - track.points[@middle].vector()
