@@ -4,7 +4,7 @@ import vectors { Vec2, vec2 }
 import ./door { Door }
 import ./geometry { Length, Point, angle_of, units_per_pixel }
 import ./lift { Lift }
-import ./route { Mistake, Route, Settings, Way }
+import ./route { Mistake, Route, Settings, Step, Way }
 import ./track { Hold, Track, Wait }
 import ./turnstile { Turnstile }
 
@@ -23,6 +23,12 @@ pub data Layout {
 pub spec fn Layout.holds_its_machines(self) -> Bool {
   (every lift in @lifts { @track.holds.has(lift.hold) })
     and every stile in @turnstiles { @track.holds.has(stile.hold) }
+}
+
+spec fn limits_of(waits: [Wait]) -> [Int] { waits.map(wait => Int(wait.longest)) }
+
+spec fn limits_in(steps: [Step]) -> [Int] {
+  steps.filter_map(step => if step.action is :wait(longest) { Int(longest) } else { none })
 }
 
 // A straight line or a circular arc. `turn` is how far the heading changes along it, in radians.
@@ -206,6 +212,9 @@ pub fn lay_out(route: Route) -> Layout {
   }
 
   claim if succeeds { result.holds_its_machines() }
+
+  // The planner is given each of the route's waits, with its own limit, and no others.
+  claim if succeeds { limits_of(result.track.waits) == limits_in(route.steps) }
 
   track = Track { diameter: route.settings.diameter, points: [route.start], waits: [] }
   var layout = Layout { settings: route.settings, track, point_lines: [route.start_line] }
