@@ -29,24 +29,51 @@ pub spec fn fits(pauses: [Size], longest: [Size]) -> Bool {
 
 // `most[from][to]` is the tightest limit that follows from all those added so far.
 type Bounds { most: List<List<Int>> }
+  claim is_tight(@most)
+
+spec fn is_square(most: [List<Int>]) -> Bool {
+  most.size > 0 and every from in 0..most.size { most[from].size == most.size }
+}
+
+// No limit can be improved by going through another stage, and none contradicts the others.
+spec fn is_tight(most: [List<Int>]) -> Bool {
+  is_square(most) and every from in 0..most.size {
+    most[from][from] == 0 and every via in 0..most.size {
+      every to in 0..most.size { most[from][to] <= most[from][via] + most[via][to] }
+    }
+  }
+}
 
 spec fn row_admits(row: [Int], from: Int, pauses: [Size]) -> Bool {
   every to in 0..row.size { delay(pauses, to) - delay(pauses, from) <= row[to] }
 }
 
 spec fn Bounds.admits(self, pauses: [Size]) -> Bool {
-  every from in 0..@most.size { row_admits(@most[from], from, pauses) }
+  pauses.size + 1 == @most.size
+    and every from in 0..@most.size { row_admits(@most[from], from, pauses) }
+}
+
+spec fn Bounds.has_room_for(self, limit: Limit) -> Bool {
+  limit.from < @most.size
+    and limit.to < @most.size
+    and @most[limit.to][limit.from] + limit.most >= 0
 }
 
 fn Bounds.new(longest: [Size]) -> Bounds {
-  claim every pauses: List<Size> {
-    if fits(pauses, longest) { result.admits(pauses) }
-  }
+  claim every pauses: List<Size> { result.admits(pauses) == fits(pauses, longest) }
 
   stages = longest.size + 1
   most = List.filled_by(stages, from => {
     List.filled_by(stages, to => if from <= to { longest[from..to].sum() } else { 0 })
   })
+
+  prove every pauses: List<Size> {
+    every k in 0..longest.size {
+      if pauses.size == longest.size and row_admits(most[k], k, pauses) { pauses[k] <= longest[k] }
+    }
+  } by {
+    prove delay(pauses, k + 1) - delay(pauses, k) <= most[k][k + 1]
+  }
 
   Bounds { most }
 }
@@ -54,18 +81,48 @@ fn Bounds.new(longest: [Size]) -> Bounds {
 fn Bounds.allows(self, limit: Limit) -> Bool { @most[limit.to][limit.from] + limit.most >= 0 }
 fn Bounds.implies(self, limit: Limit) -> Bool { @most[limit.from][limit.to] <= limit.most }
 
-// The limit has to be one that these bounds allow.
 fn Bounds.add(edit self, limit: Limit) {
+  proved require @has_room_for(limit)
   claim every pauses: List<Size> {
-    if (old self).admits(pauses) and limit.is_kept(pauses) { @admits(pauses) }
+    @admits(pauses) == ((old self).admits(pauses) and limit.is_kept(pauses))
   }
 
   onward = copy @most[limit.to]
-  for edit row in @most {
+  for from, edit row in @most {
+    invariant @most.size == (old @most).size
+    invariant every done in 0..from { is_row_with(@most[done], old @most, done, limit) }
+    invariant every rest in from..@most.size { @most[rest] == (old @most)[rest] }
+
     through = row[limit.from] + limit.most
     if through >= row[limit.to] { continue }
     for to in 0..row.size { row[to] = min(row[to], through + onward[to]) }
   }
+
+  proof adding_keeps_tight(old @most, @most, limit)
+  prove every pauses: List<Size> {
+    if @admits(pauses) { limit.is_kept(pauses) }
+  } by {
+    prove row_admits(@most[limit.from], limit.from, pauses)
+  }
+}
+
+// Each entry is the old one, or the way through the new limit if that's tighter.
+spec fn is_row_with(row: [Int], most: [List<Int>], from: Int, limit: Limit) -> Bool {
+  is_square(most)
+    and 0 <= from < most.size
+    and limit.from < most.size
+    and limit.to < most.size
+    and row.size == most.size
+    and every to in 0..row.size {
+      row[to] == min(most[from][to], most[from][limit.from] + limit.most + most[limit.to][to])
+    }
+}
+
+proof fn adding_keeps_tight(before: [List<Int>], most: [List<Int>], limit: Limit) {
+  require is_tight(before), most.size == before.size
+  require every from in 0..most.size { is_row_with(most[from], before, from, limit) }
+  require before[limit.to][limit.from] + limit.most >= 0
+  claim is_tight(most)
 }
 
 // The least delay that a stage can have. Every stage can have its least delay at once.
@@ -77,13 +134,22 @@ fn Bounds.excess(self, limit: Limit) -> Int {
 }
 
 fn Bounds.earliest_pauses(self) -> List<Size> {
-  List.filled_by(@most.size - 1, wait => @earliest(wait + 1) - @earliest(wait))
+  claim @admits(result)
+  claim every stage in 0..@most.size { delay(result, stage) == -@most[stage][0] }
+
+  pauses: List<Size> = List.filled_by(@most.size - 1, wait => @earliest(wait + 1) - @earliest(wait))
+  prove every stage in 0..@most.size { delay(pauses, stage) == -@most[stage][0] }
+  pauses
 }
 
 // `dead_ends` counts how often both sides of each choice have failed. Branching on the worst
 // choices first keeps a hopeless knot from being tried again for every way through the rest of the
 // route.
 type Search { choices: [Choice], dead_ends: List<Int> }
+
+spec fn keeps_open(pauses: [Size], choices: [Choice], open: [Size]) -> Bool {
+  every index in open { index < choices.size and choices[index].is_kept(pauses) }
+}
 
 // Takes the remaining side of every open choice that has only one. Returns the choices that are
 // still open, or none if one of them has no side left.
@@ -94,14 +160,50 @@ fn Search.settle(self, edit bounds: Bounds, open: [Size]) -> List<Size>? {
     }
   }
 
+  // What's left to satisfy is enough, and both sides of each of those choices can be taken.
+  claim if result is some(left) {
+    every pauses: List<Size> {
+      if bounds.admits(pauses) and keeps_open(pauses, @choices, left) {
+        (old bounds).admits(pauses) and keeps_open(pauses, @choices, open)
+      }
+    }
+  }
+
+  claim if result is some(left) {
+    every index in left {
+      index < @choices.size
+        and bounds.has_room_for(@choices[index].first)
+        and bounds.has_room_for(@choices[index].second)
+    }
+  }
+
   var pending = copy open
   loop {
+    invariant every pauses: List<Size> {
+      if bounds.admits(pauses) and keeps_open(pauses, @choices, pending) {
+        (old bounds).admits(pauses) and keeps_open(pauses, @choices, open)
+      }
+    }
+
     invariant every pauses: List<Size> {
       if (old bounds).admits(pauses) and keeps_all(pauses, @choices) { bounds.admits(pauses) }
     }
 
     var still_open = List<Size>(), has_tightened = false
-    for index in pending {
+    spec before = bounds
+    for at, index in pending {
+      invariant every pauses: List<Size> {
+        if bounds.admits(pauses) and keeps_open(pauses, @choices, still_open) {
+          before.admits(pauses) and keeps_open(pauses, @choices, pending[..at])
+        }
+      }
+
+      invariant has_tightened or every left in still_open {
+        left < @choices.size
+          and bounds.has_room_for(@choices[left].first)
+          and bounds.has_room_for(@choices[left].second)
+      }
+
       Choice { first, second } = @choices[index]
       if bounds.implies(first) or bounds.implies(second) { continue }
       if bounds.allows(first) and bounds.allows(second) {
@@ -134,6 +236,10 @@ fn Search.explore(edit self, take bounds: Bounds, open: [Size]) -> List<Size>? {
     if (old bounds).admits(pauses) and keeps_all(pauses, @choices) { result is not none }
   }
 
+  claim if result is some(found) {
+    (old bounds).admits(found) and keeps_open(found, @choices, open)
+  }
+
   still_open = try @settle(edit bounds, open)
   index = @worst_broken(bounds, still_open) else return bounds.earliest_pauses()
   Choice { first, second } = @choices[index]
@@ -157,6 +263,8 @@ pub fn find_pauses(longest: [Size], choices: [Choice]) -> List<Size>? {
   claim every pauses: List<Size> {
     if fits(pauses, longest) and keeps_all(pauses, choices) { result is not none }
   }
+
+  claim if result is some(found) { fits(found, longest) and keeps_all(found, choices) }
 
   var search = Search { choices, dead_ends: List.filled(choices.size, 0) }
   search.explore(Bounds.new(longest), List.filled_by(choices.size, index => index))
