@@ -39,10 +39,21 @@ pub spec fn meets(track: Track, journey: [Size], age: Int, other: Int) -> Bool {
     and track.overlaps(journey[age], journey[other])
 }
 
+pub spec fn keeps_the_rules(track: Track, loop_frames: LoopFrames, pauses: [Size]) -> Bool {
+  track.permits(pauses)
+    and (every hold in track.holds { busy_frames(track, pauses, hold) <= loop_frames })
+    and every journey: List<Size> {
+      if is_journey(track, pauses, journey) { is_clear(track, journey, loop_frames) }
+    }
+}
+
 // Returns none if the pauses aren't permitted, if a machine would be late, or if two copies would
 // overlap in some frame.
 pub fn Animation.of(track: Track, loop_frames: LoopFrames, pauses: [Size]) -> Animation? {
   claim if result is some(made) { made.track == track and made.loop_frames == loop_frames }
+
+  // It refuses no plan that keeps the rules.
+  claim if result is none { not keeps_the_rules(track, loop_frames, pauses) }
 
   if not track.permits(pauses) { return none }
   if not track.holds.all(hold => track.is_ready_in_time(hold, pauses, loop_frames)) { return none }

@@ -1,9 +1,9 @@
 // Finds the shortest loop, from the one that was asked for, in which permitted pauses keep all the
 // copies apart.
-import ./animation { Animation, LoopFrames }
-import ./crossings { Crossing, find_crossings }
-import ./search { Choice, Limit, find_pauses, keeps_all }
-import ./track { Hold, Track }
+import ./animation { Animation, LoopFrames, is_clear, keeps_the_rules }
+import ./crossings { Crossing, find_crossings, has_every_overlap, passes_all, passing_is_enough }
+import ./search { Choice, Limit, find_pauses, fits, keeps_all }
+import ./track { Hold, Track, busy_frames, is_journey }
 
 // The pauses inside a machine have to fit in the part of the loop that it has to spare. There's no
 // other way, so both sides of the choice are the same.
@@ -14,6 +14,10 @@ fn choice_for(track: Track, hold: Hold, loop_frames: LoopFrames) -> Choice {
     }
   }
 
+  claim every pauses: List<Size> {
+    if result.is_kept(pauses) { busy_frames(track, pauses, hold) <= loop_frames }
+  }
+
   spare = loop_frames - hold.least_frames()
   limit = Limit { from: track.stage(hold.first), to: track.stage(hold.last + 1), most: spare }
   Choice { first: limit, second: limit }
@@ -21,6 +25,8 @@ fn choice_for(track: Track, hold: Hold, loop_frames: LoopFrames) -> Choice {
 
 fn pauses_for(track: Track, crossings: [Crossing], loop_frames: LoopFrames) -> List<Size>? {
   proved require every crossing in crossings { crossing.is_on(track) }
+  proved require has_every_overlap(track, crossings)
+  claim if result is some(found) { keeps_the_rules(track, loop_frames, found) }
   claim every working: Animation {
     if working.track == track and working.loop_frames == loop_frames { result is not none }
   }
@@ -38,7 +44,14 @@ fn pauses_for(track: Track, crossings: [Crossing], loop_frames: LoopFrames) -> L
   }
 
   var choices = track.holds.map(hold => choice_for(track, hold, loop_frames))
-  for crossing in crossings {
+  for at, crossing in crossings {
+    invariant every pauses: List<Size> {
+      if fits(pauses, longest) and keeps_all(pauses, choices) {
+        passes_all(pauses, crossings[..at], loop_frames)
+          and every hold in track.holds { busy_frames(track, pauses, hold) <= loop_frames }
+      }
+    }
+
     invariant every working: Animation {
       if working.track == track and working.loop_frames == loop_frames {
         keeps_all(working.pauses, choices)
@@ -48,7 +61,14 @@ fn pauses_for(track: Track, crossings: [Crossing], loop_frames: LoopFrames) -> L
     choices.append(crossing.choices(loop_frames, longest))
   }
 
-  find_pauses(longest, choices)
+  found = try find_pauses(longest, choices)
+  prove every journey: List<Size> {
+    if is_journey(track, found, journey) { is_clear(track, journey, loop_frames) }
+  } by {
+    passing_is_enough(track, crossings, found, journey, loop_frames)
+  }
+
+  found
 }
 
 // This always ends, since a long enough loop has only one copy on the route at a time.
@@ -64,7 +84,11 @@ pub fn fold(track: Track, asked: LoopFrames) -> Animation {
     }
 
     if pauses_for(track, crossings, loop_frames) is some(pauses) {
-      return Animation.of(track, loop_frames, pauses) else panic("the search found bad pauses")
+      checked = Animation.of(track, loop_frames, pauses)
+
+      // The search's pauses always pass the check, so no route reaches this panic.
+      prove checked is not none
+      return checked else panic("the search found bad pauses")
     }
 
     loop_frames += 1
