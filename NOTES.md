@@ -18,8 +18,9 @@
 ## Other rules that a user would notice
 - Copies that just touch don't overlap. Only whole frames are shown and checked, so a traveler that
   moves more than its own size in a frame may hop over another.
-- The pauses aren't always the fewest possible. If none are needed there are none, and a pause is
-  taken at the latest wait that will do.
+- The pauses aren't always the fewest possible. If none are needed there are none. The search
+  picks which copy goes first at each crossing, and a pause is taken at the latest wait that will do
+  for that order.
 - A pause is always shorter than the loop, or the next copy would walk into it.
 - Each step is rounded to a whole number of frames, at least one, so its speed may be a little off.
 - A lift eases in and out at twice walking speed on average, and goes back just as fast. A turnstile

@@ -100,3 +100,27 @@ test "copies on a straight road follow each other no closer than touching" {
 test "a dead end has room for only one copy at a time" {
   expect loop_and_pauses("start 0 0\nwalk 400 0\nwait 40\nwalk 0 0") == (201, [0])
 }
+
+// A change of one frame is too small to alter which copy goes first at any crossing.
+test "pauses only if it has to, and no frame of a pause could be dropped or taken later" {
+  for seed in 0..1500 {
+    track = tangle(u64(seed))
+    folded = fold(track, 1 + seed % 5)
+    if model_works(track, folded.loop_frames, List.filled(track.waits.size, 0)) {
+      expect folded.pauses.sum() == 0
+    }
+
+    for early, pause in folded.pauses {
+      if pause == 0 { continue }
+      var shorter = copy folded.pauses
+      shorter[early] -= 1
+      expect not model_works(track, folded.loop_frames, shorter)
+      for late in early + 1..track.waits.size {
+        if shorter[late] == track.waits[late].longest { continue }
+        var moved = copy shorter
+        moved[late] += 1
+        expect not model_works(track, folded.loop_frames, moved)
+      }
+    }
+  }
+}
