@@ -183,6 +183,11 @@ pub fn Show.check_doors(self) {
         }
       }
 
+      // Nothing else of the door stands in the road.
+      for part in door.sprite.parts("door", frame) + door.sprite.parts("light", frame) {
+        expect part.distance_to(doorway.center()) > 0.6 * @diameter() - door.rounding()
+      }
+
       color: Text = if door.is_wide_open(frame) { "#5df2a0" } else { "#ff5a68" }
       expect door.sprite.parts("light", frame).map(light => light.fill) == [color, color]
     }
@@ -206,6 +211,9 @@ pub fn Show.check_turnstiles(self) {
       (hubs, arms) = (stile.sprite.parts("hub", frame), stile.sprite.parts("arm", frame))
       expect hubs.size == 1 and (hubs[0].center() - hub).length() < stile.rounding()
       expect arms.size == 3
+      for arm in arms {
+        expect (arm.extent_from(hub) - 1.1 * @diameter()).abs() < stile.rounding()
+      }
 
       copies = @copies_in(frame)
       for figure in copies {

@@ -13,6 +13,17 @@ test "a walk has a place for each frame, and a wait marks the place before it" {
   expect layout.wait_lines == [3]
 }
 
+fn positions_along(step: Str) -> List<Int> {
+  layout_of("size 4\nstart 0 0\n{step}").track.points.map(point => Int(point.x))
+}
+
+test "a lift eases at twice the pace, a turnstile slows it to 0.7, and a door doesn't" {
+  expect positions_along("lift 32 0") == [0, 47, 160, 273, 320]
+  expect positions_along("turnstile 14 0") == [0, 23, 47, 70, 93, 117, 140]
+  expect positions_along("turnstile 28 0")[..3] == [0, 28, 56]
+  expect positions_along("door 12 0") == [0, 40, 80, 120]
+}
+
 test "a bend carries on from the last heading, round a circle, at walking speed" {
   side = each(-1, 1)
   points = layout_of("start -4 0\nwalk 0 0\nbend 0 {side * 100}\nbend 0 0").track.points
@@ -55,6 +66,11 @@ test "refuses a route that runs through a lift's shaft, before or after the ride
 
 test "refuses a route that turns back along a lift's shaft" {
   expect mistake_in("start 0 0\nlift 0 200\n{each("walk", "lift")} 0 -50")
+    == "2: another part of the route runs through this lift"
+}
+
+test "refuses a route that steps clear of a lift, and then comes back through its landing" {
+  expect mistake_in("start 0 0\nlift 0 200\nwalk 31 200\nwalk -90 200")
     == "2: another part of the route runs through this lift"
 }
 

@@ -132,6 +132,16 @@ test "a copy shuts its eyes just while it pauses" {
   expect squinting == [76, 77, 78, 79, 80, 81, 82, 83, 84]
 }
 
+test "a copy's color follows its way along the route, with no jump at the seam" {
+  show = show_of("loop 20\nstart 0 0\nwalk 396 0")
+  colors = show.film.sprites_of("traveler")
+    .flat_map(sprite => { sprite.frames.map(shapes => shapes[0].fill) })
+
+  expect colors.size == 100 and Set.of(colors).size == 100
+  expect [0, 10, 20, 40, 60, 80].map(age => colors[age])
+    == ["#ffe066", "#ffbb61", "#ff965c", "#ff6ea0", "#be8cff", "#60beff"]
+}
+
 const commute: [u8] = embed "../examples/commute.route"
 
 test "the example is drawn by all the rules" {

@@ -159,7 +159,8 @@ fn shapes_of(element: Element, frame: Size, outer: Pen) -> List<Shape> {
     return element.children.flat_map(child => shapes_of(child, frame, pen))
   }
 
-  if not pen.is_visible { return [] }
+  has_fill = pen.fill != "none" and (element.name != "path" or element.value("d").ends_with("z"))
+  if not pen.is_visible or not (has_fill or pen.has_stroke) { return [] }
 
   match element.name {
     "circle" => {

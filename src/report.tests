@@ -12,6 +12,13 @@ test "a clear road needs no more than two lines" {
     """
 }
 
+test "times are at the route's own rate" {
+  expect report_for("fps 10\nloop 15\nstart 0 0\nwalk 200 0") == """
+    Loop: 15 frames (1.50 s), as asked
+    Journey: 21 frames (2.10 s), with up to 2 copies at once
+    """
+}
+
 test "names the lines that would meet, and the pause that parts them" {
   expect report_for("start 0 0\nwalk 200 0\nwalk 200 100\nwait 9\nwalk 100 100\nwalk 100 -100")
     == """

@@ -29,3 +29,8 @@ test "no arm ever cuts through a copy, even in the shortest loop" {
     }
   }
 }
+
+test "the loop is lengthened only while a copy could touch an arm" {
+  // That's within 34.5 pixels of the middle, which takes in 25 places that are 2.8 pixels apart.
+  expect fold_route("loop 1\nstart 0 0\nturnstile 140 0").1.loop_frames == 25
+}
