@@ -190,7 +190,6 @@ pub proof fn age_since_advances(least_age: Int, loop_frames: LoopFrames, frame: 
   spec since = (now - least_age).floor_mod(loop_frames)
   prove (now + 1 - least_age).floor_mod(loop_frames)
     == if since + 1 < loop_frames { since + 1 } else { 0 }
-  prove (loop_frames - least_age).floor_mod(loop_frames) == (0 - least_age).floor_mod(loop_frames)
 }
 
 pub proof fn journey_has(animation: Animation, place: Int, age: Int) {

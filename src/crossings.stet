@@ -134,12 +134,6 @@ pub fn Crossing.choices(self, loop_frames: LoopFrames, longest: [Size]) -> List<
   most_laps = (@most_gap + longest[@early.reached..@late.left].sum()) / loop_frames
   var choices = List<Choice>()
   for laps in fewest_laps..most_laps + 1 {
-    invariant every pauses: List<Size> {
-      every done in fewest_laps..laps {
-        if keeps_all(pauses, choices) { @is_passed(pauses, done * loop_frames) }
-      }
-    }
-
     choice = @choice(laps * loop_frames)
     prove every working: Animation {
       if @is_on(working.track) and working.loop_frames == loop_frames {

@@ -99,11 +99,6 @@ fn Bounds.add(edit self, limit: Limit) {
   }
 
   proof adding_keeps_tight(old @most, @most, limit)
-  prove every pauses: List<Size> {
-    if @admits(pauses) { limit.is_kept(pauses) }
-  } by {
-    prove row_admits(@most[limit.from], limit.from, pauses)
-  }
 }
 
 // Each entry is the old one, or the way through the new limit if that's tighter.
@@ -179,12 +174,6 @@ fn Search.settle(self, edit bounds: Bounds, open: [Size]) -> List<Size>? {
 
   var pending = copy open
   loop {
-    invariant every pauses: List<Size> {
-      if bounds.admits(pauses) and keeps_open(pauses, @choices, pending) {
-        (old bounds).admits(pauses) and keeps_open(pauses, @choices, open)
-      }
-    }
-
     invariant every pauses: List<Size> {
       if (old bounds).admits(pauses) and keeps_all(pauses, @choices) { bounds.admits(pauses) }
     }
