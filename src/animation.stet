@@ -125,7 +125,7 @@ pub fn Animation.place_in_hold(self, hold: Hold, frame: Int) -> Size? {
 
 // Every copy is where another was a loop before.
 pub proof fn repeats(animation: Animation, frame: Int, next: Int, laps: Size) {
-  require next == frame + animation.loop_frames
+  require frame <= Int.max_value() - animation.loop_frames, next == frame + animation.loop_frames
   claim animation.age_in(next, laps) == animation.age_in(frame, laps)
   claim animation.point_in(next, laps) == animation.point_in(frame, laps)
 }
