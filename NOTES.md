@@ -17,7 +17,8 @@
 
 ## Other rules that a user would notice
 - Copies that just touch don't overlap. Only whole frames are shown and checked, so a traveler that
-  moves more than its own size in a frame may hop over another.
+  moves more than its own size in a frame may hop over another. Such a hop over a lift or a
+  turnstile of another step isn't refused, and the machine takes no notice of it.
 - The pauses aren't always the fewest possible. If none are needed there are none. The search
   picks which copy goes first at each crossing, and a pause is taken at the latest wait that will do
   for that order.
@@ -27,9 +28,11 @@
   slows the traveler to 0.7 of walking speed. A door doesn't slow it.
 - A lift is busy from when a copy comes near the car until the empty car is back. A pause in the car
   or beside it counts.
+- The steps on and off a lift may overlap its shaft within two travelers of the end, with no car.
 - A turnstile stands on the traveler's left, and serves one copy at a time.
 - A door opens for any copy that's near, from any side, and stays open if they come too often. For
   a traveler that's fast enough to hop through it between two frames, it opens from further away.
+- A door's posts aren't obstacles, so a road that crosses right beside one runs through it.
 - Copies appear and vanish under a roof at each end, where they still mustn't overlap.
 - A copy's color shows how far along the route it is, and it shuts its eyes while it pauses.
 - A setting may be on any line, but only once. One spot can't have two waits.

@@ -65,24 +65,36 @@ so it can run for a very long time if a dozen passes share one crossing and all 
 Shorter waits, or asking for a longer loop, cure that.
 
 ## What's proved and what's tested
-The proofs start from the route once it's laid out as a position for each frame, and end at the
-positions that are handed to the drawing code.
+Most proofs start from the route once it's laid out as a position for each frame. All of them end
+at the numbers that are handed to the code that writes the SVG. They cover runs that finish: that
+the search ends, and that no arithmetic overflows, isn't proved. An overflow would stop the command.
 
 **Proved:**
 - The copies' positions repeat exactly after the loop's whole number of frames.
 - Every copy makes the same journey, from the first position to the last, and skips none.
+- In any frame, the centers of any two copies are at least the route's `size` apart.
+- The traveler pauses only at a wait, and for no longer than its line allows.
 - When the loop is lengthened, no permitted pauses would have worked in yours, or in any between.
-
-**Checked on every run,** with a proof that a plan which passes the check keeps these rules. That
-the search's plan always passes is only tested. If one didn't, the command would stop with a panic.
-- No two copies overlap in any frame.
-- The traveler pauses only at a wait, and for no longer than it allows.
+- The drawing code is given that loop, whole and at the route's `fps`, or else one still.
+- A door is wide open whenever a copy is within its reach.
 - A lift or a turnstile is ready again before the next copy comes.
+- A lift's car is with any copy that's riding it. It stays in its shaft, and never skips one of the
+  ride's positions, on its way back or at the loop's seam.
 
-**Proved of any such plan:** a door is wide open whenever a copy is within its reach, and a lift's
-car is with any copy that's riding it.
+**Checked on every run:**
+- The search's plan has no overlap, forbidden pause or late machine. It's proved that it always
+  passes this check.
+- A lift's busy time covers the whole ride and the trip back, and a turnstile's covers its middle.
 
-**Only tested:** reading the route, laying it out (which includes each machine's reach), the car's
-trip back, a turnstile's arms missing the copies, the report, and the SVG itself. The tests read
-the travelers and the cars back out of the SVG. The doors and turnstiles in it were checked by eye.
+**Only tested:**
+- Reading the route, and the report.
+- Laying it out: the positions, where each wait and machine stands, and how far a machine reaches.
+- That a door shuts again, and that a turnstile's arms turn with a copy and miss it.
+- That no pause is needless, and that it's taken late.
+- The SVG itself. A player in the tests works out each shape in each frame from the markup alone.
+  The example and a few hundred random routes are checked that way against the route's steps: the
+  loop and its rate, a copy's journey across the seam, its size as drawn, the doors' leaves and
+  lights, the rotors, the cars and the roofs. The player isn't a browser, and the road's width and
+  the decorations were only checked by eye.
+
 The search is also compared with one that tries every combination of pauses.
