@@ -26,6 +26,8 @@ cmp out road.svg
 
 expect_exit 2 "$PROGRAM" road --out road
 expect_text err 'would overwrite the route'
+expect_exit 2 "$PROGRAM" - --out road < road
+expect_text err 'would overwrite the route'
 
 expect_exit 2 "$PROGRAM" missing
 expect_text err 'no such file or folder'
