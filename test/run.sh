@@ -24,10 +24,22 @@ expect_text road.svg "dur='2s'"
 expect_exit 0 "$PROGRAM" - < road
 cmp out road.svg
 
-expect_exit 2 "$PROGRAM" road --out road
-expect_text err 'would overwrite the route'
-expect_exit 2 "$PROGRAM" - --out road < road
-expect_text err 'would overwrite the route'
+# However the route is read, and whatever name --out gives it, it's left as it was.
+cp road original
+ln -s road soft-link
+ln road hard-link
+for route in road soft-link hard-link /dev/stdin -; do
+  for out in road ./road soft-link hard-link; do
+    expect_exit 2 "$PROGRAM" "$route" --out "$out" < road
+    expect_text err 'would overwrite the route'
+    cmp road original
+  done
+
+  # Another file is replaced, even if it holds the same text.
+  cp road twin
+  expect_exit 0 "$PROGRAM" "$route" --out twin < road
+  cmp twin road.svg
+done
 
 expect_exit 2 "$PROGRAM" missing
 expect_text err 'no such file or folder'
