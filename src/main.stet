@@ -23,18 +23,26 @@ Options is cli.Cli {
 // The ways that a run can fail, apart from a mistake in the route. Each holds its message.
 type Failure = bad_input(Text) | write_failed(Text)
 
-fn read_route(options: Options) -> Text {
+// Reads the route, unless it's the file that the picture would replace.
+fn read_route(options: Options) -> List<u8> {
   path = options.route.path()
-  if path is some(input) and options.out is some(out) and io.is_same_file(input, out.path()) {
-    fail Failure.bad_input("--out would overwrite the route")
+  overwrite = Failure.bad_input("--out would overwrite the route")
+  if options.out is some(out) {
+    if path is some(input) {
+      if io.is_same_file(input, out.path()) { fail overwrite }
+    } else if io.stat(out.path()) is some(replaced) and io.open_stdin() is some(redirected) {
+      if redirected.stat().is_same_file(replaced) { fail overwrite }
+      return redirected.read_all()
+    }
   }
 
   reader = io.reader_or_stdin(path)
-  reader.read_all().into_text() else fail Mistake { line: none, message: "the route isn't UTF-8" }
+  reader.read_all()
 }
 
 fn run(options: Options) {
-  text = read_route(options) catch io.Error(e) { fail Failure.bad_input("{e}") }
+  bytes = read_route(options) catch io.Error(e) { fail Failure.bad_input("{e}") }
+  text = bytes.utf8() else fail Mistake { line: none, message: "the route isn't UTF-8" }
   laid_out = layout.lay_out(route.parse(text))
   animation = fold.fold(laid_out.track, laid_out.settings.loop_frames)
   reel = if options.frame is some(frame) {
