@@ -44,5 +44,13 @@ done
 expect_exit 2 "$PROGRAM" missing
 expect_text err 'no such file or folder'
 
+# An --out that can't even be looked at is a picture that can't be written.
+ln -s circle circle
+for route in road -; do
+  for out in circle "$(printf '%0300d' 0)" road/x .; do
+    expect_exit 3 "$PROGRAM" "$route" --out "$out" < road
+  done
+done
+
 expect_exit 0 "$PROGRAM" --help
 expect_text out usage
