@@ -23,15 +23,14 @@ Options is cli.Cli {
 // The ways that a run can fail, apart from a mistake in the route. Each holds its message.
 type Failure = bad_input(Text) | write_failed(Text)
 
-// Reads the route, unless it's the file that the picture would replace.
-fn read_route(options: Options) -> List<u8> {
-  path = options.route.path()
-  overwrite = Failure.bad_input("--out would overwrite the route")
-  if options.out is some(out) {
+// Reads the route from a file or standard input, unless it's the file that the picture replaces.
+fn read_route(path: Path?, replaced: io.Stat?) -> List<u8> {
+  if replaced is some(out) {
+    overwrite = Failure.bad_input("--out would overwrite the route")
     if path is some(input) {
-      if io.is_same_file(input, out.path()) { fail overwrite }
-    } else if io.stat(out.path()) is some(replaced) and io.open_stdin() is some(redirected) {
-      if redirected.stat().is_same_file(replaced) { fail overwrite }
+      if io.stat(input) is some(named) and named.is_same_file(out) { fail overwrite }
+    } else if io.open_stdin() is some(redirected) {
+      if redirected.stat().is_same_file(out) { fail overwrite }
       return redirected.read_all()
     }
   }
@@ -40,8 +39,16 @@ fn read_route(options: Options) -> List<u8> {
   reader.read_all()
 }
 
+fn replaced_file(options: Options) -> io.Stat? {
+  out = try options.out
+  io.stat(out.path()) catch e { fail Failure.write_failed("{e}") }
+}
+
 fn run(options: Options) {
-  bytes = read_route(options) catch io.Error(e) { fail Failure.bad_input("{e}") }
+  bytes = read_route(options.route.path(), replaced_file(options)) catch io.Error(e) {
+    fail Failure.bad_input("{e}")
+  }
+
   text = bytes.utf8() else fail Mistake { line: none, message: "the route isn't UTF-8" }
   laid_out = layout.lay_out(route.parse(text))
   animation = fold.fold(laid_out.track, laid_out.settings.loop_frames)
