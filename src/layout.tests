@@ -92,3 +92,24 @@ test "refuses a route that turns back through a turnstile, however small" {
   expect mistake_in("start 0 0\nturnstile {3 * size} 0\nwalk 0 0\nsize {size}\nspeed 5")
     == "2: another part of the route runs through this turnstile"
 }
+
+test "refuses a route that hops through a machine between two frames" {
+  expect mistake_in("start 0 0\nlift 0 200\nwalk 50 100\nwalk -50 100\nfps 12\nsize 10\nspeed 400")
+    == "2: another part of the route runs through this lift"
+  expect mistake_in("start 0 0\nturnstile 100 0\nwalk 0 0\n{each("fps 1", "size 1")}")
+    == "2: another part of the route runs through this turnstile"
+}
+
+test "refuses a step on or off a lift that goes through the open shaft" {
+  steps = each(
+    "lift 0 40\nwalk 0 0",
+    "lift 0 40\nlift 0 0",
+    "lift 0 16\nwalk 0 -100",
+    "lift 0 200\nwalk 28 170\nwalk -100 170",
+    "lift 0 100\nwalk 0 -40\nfps 1",
+  )
+
+  expect mistake_in("start 0 0\n{steps}") == "2: another part of the route runs through this lift"
+  expect mistake_in("start 0 40\nwalk 0 0\nlift 0 40")
+    == "3: another part of the route runs through this lift"
+}
