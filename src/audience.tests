@@ -270,6 +270,40 @@ pub fn Show.check_lifts(self) {
   }
 }
 
+// Returns points all along a move, at most `spacing` apart.
+fn points_along(from: Vec2<F64>, to: Vec2<F64>, spacing: F64) -> List<Vec2<F64>> {
+  parts = 1 + (((to - from).length() / spacing).floor().to_int() else panic("a move is finite"))
+  List.filled_by(parts + 1, part => from.mix(to, F64(part) / F64(parts)))
+}
+
+// Even between two frames, a copy only goes under a turnstile's arms on that turnstile's own step.
+// And it's only over a shaft if it's riding, or has some part of itself on the car.
+fn Show.check_trespassing(self) {
+  journey = @journey()
+  for stile in @machines(:turnstile, "turnstile") {
+    for age in 1..journey.size {
+      move = Shape.line(journey[age - 1], journey[age])
+      if move.distance_to(stile.at(0.0, 0.7)) < 1.4 * @diameter() {
+        expect stile.entered < age <= stile.left
+      }
+    }
+  }
+
+  half_shaft = 0.76 * @diameter()
+  for lift in @machines(:lift, "car") {
+    ride = Shape.line(lift.from, lift.to)
+    for age in 1..journey.size {
+      if lift.entered < age <= lift.left { continue }
+      cars = [age - 1, age].map(frame => lift.sprite.frames[frame % @film.frames][0])
+      for point in points_along(journey[age - 1], journey[age], @diameter() / 4) {
+        if ride.distance_to(point) < half_shaft {
+          expect cars.any(car => car.distance_to(point) < @diameter() / 2)
+        }
+      }
+    }
+  }
+}
+
 // Only a roof is painted over a copy, and one hides it as it appears and as it vanishes. Each wait
 // is marked, and nothing runs off the page.
 pub fn Show.check_scenery(self) {
@@ -310,5 +344,6 @@ pub fn Show.check_all(self) {
   @check_doors()
   @check_turnstiles()
   @check_lifts()
+  @check_trespassing()
   @check_scenery()
 }

@@ -186,3 +186,27 @@ test "many random routes are accepted, with each kind of machine" with scenarios
     expect ["door", "car", "turnstile", "wait"].all(class => (with_sprite.get(class) else 0) > 30)
   })
 }
+
+// A machine with a few steps before and after it, which all stay close by.
+fn huddle(way: Str, seed: u64) -> Text {
+  var rng = random.new(seed)
+  var text = "size 20\nloop 1\nspeed {[200, 800, 5000][rng.below(3)]}\n"
+  for word in ["start", "walk", way, "walk", "walk"] {
+    if word == "walk" and rng.below(3) == 0 { continue }
+    text += "{word} {rng.below(140)} {rng.below(140)}\n"
+  }
+
+  text
+}
+
+test "a route that crowds round a machine is only drawn if it stays out of it" with scenarios {
+  way = each("lift", "turnstile")
+  with_tool(() => {
+    var accepted = 0
+    for seed in 0..300 {
+      if checked_show(huddle(way, u64(seed))) is not none { accepted += 1 }
+    }
+
+    expect accepted > 60
+  })
+}
