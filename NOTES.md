@@ -17,8 +17,7 @@
 
 ## Other rules that a user would notice
 - Copies that just touch don't overlap. Only whole frames are shown and checked, so a traveler that
-  moves more than its own size in a frame may hop over another. Such a hop over a lift or a
-  turnstile of another step isn't refused, and the machine takes no notice of it.
+  moves more than its own size in a frame may hop over another.
 - The pauses aren't always the fewest possible. If none are needed there are none. The search
   picks which copy goes first at each crossing, and a pause is taken at the latest wait that will do
   for that order.

@@ -32,6 +32,45 @@ pub fn Point.is_within(self, distance: Length, other: Point) -> Bool {
   across * across + down * down < distance * distance
 }
 
+// A straight line, which may be a single point.
+pub data Segment { from: Vec2<F64>, to: Vec2<F64> }
+
+pub fn Segment.distance_to(self, position: Vec2<F64>) -> F64 {
+  along = @to - @from
+  fraction = if @from == @to { 0.0 } else { (position - @from).dot(along) / along.length_squared() }
+  (position - @from.mix(@to, fraction.clamp(0, 1))).length()
+}
+
+// Whether the other's ends are on opposite sides of this one's line.
+fn Segment.splits(self, other: Segment) -> Bool {
+  along = @to - @from
+  along.cross(other.from - @from) * along.cross(other.to - @from) < 0
+}
+
+// How close two segments come. Unless they cross, that's at one of their ends.
+pub fn Segment.gap_to(self, other: Segment) -> F64 {
+  if @splits(other) and other.splits(self) { return 0.0 }
+  min(
+    min(@distance_to(other.from), @distance_to(other.to)),
+    min(other.distance_to(@from), other.distance_to(@to)),
+  )
+}
+
+test "the gap between segments that cross, fall short, lie in line or are points" {
+  level = Segment { from: vec2(0.0, 0.0), to: vec2(8.0, 0.0) }
+  (from, to, gap) = each(
+    (vec2(4.0, -9.0), vec2(4.0, 9.0), 0.0),
+    (vec2(4.0, 2.0), vec2(4.0, 9.0), 2.0),
+    (vec2(11.0, -9.0), vec2(11.0, 9.0), 3.0),
+    (vec2(20.0, 0.0), vec2(9.0, 0.0), 1.0),
+    (vec2(-4.0, 0.0), vec2(12.0, 0.0), 0.0),
+    (vec2(-3.0, 4.0), vec2(-3.0, 4.0), 5.0),
+  )
+
+  other = each(Segment { from, to }, Segment { from: to, to: from })
+  expect level.gap_to(other) == gap and other.gap_to(level) == gap
+}
+
 test "discs that touch don't overlap" {
   origin = Point { x: 0, y: 0 }
   expect not origin.is_within(50, Point { x: 30, y: -40 })

@@ -2,7 +2,7 @@
 import math { pi }
 import vectors { Vec2, vec2 }
 import ./door { Door }
-import ./geometry { Length, Point, angle_of, units_per_pixel }
+import ./geometry { Length, Point, Segment, angle_of, units_per_pixel }
 import ./lift { Lift }
 import ./route { Mistake, Route, Settings, Step, Way }
 import ./track { Hold, Track, Wait }
@@ -103,10 +103,9 @@ fn Layout.follow(edit self, way: Way, arc: Arc, line: Int) -> Leg {
   Leg { way, arc, line, first, last: @last_place() }
 }
 
-fn distance_to_line(point: Point, line: Arc) -> F64 {
-  along = line.to - line.from
-  fraction = (point.vector() - line.from).dot(along) / along.length_squared()
-  (point.vector() - line.position(fraction.clamp(0, 1))).length()
+// The piece of road that leads to a place, which a copy covers between two frames.
+fn move_to(track: Track, place: Size) -> Segment {
+  Segment { from: track.points[place - 1].vector(), to: track.points[place].vector() }
 }
 
 // A door opens for a copy that could touch a leaf. A fast one could hop through the doorway without
@@ -114,13 +113,8 @@ fn distance_to_line(point: Point, line: Arc) -> F64 {
 fn door_reach(track: Track, center: Point) -> Length {
   var reach = track.diameter * 12 / 10
   for place in 1..track.points.size {
-    move = Arc {
-      from: track.points[place - 1].vector(),
-      to: track.points[place].vector(),
-      turn: 0.0,
-    }
-
-    if move.from != move.to and distance_to_line(center, move) < F64(track.diameter) * 0.6 {
+    move = move_to(track, place)
+    if move.distance_to(center.vector()) < F64(track.diameter) * 0.6 {
       nearer = min((move.from - center.vector()).length(), (move.to - center.vector()).length())
       reach = max(reach, 1 + (nearer.floor().to_int() else panic("both ends are on the page")))
     }
@@ -143,18 +137,17 @@ fn Layout.add_door(edit self, arc: Arc) {
 // that.
 const wobble = 1.5
 
-// Gives a machine the run of places that are within its reach, which has to be the only such run.
-fn Layout.add_hold(
-  edit self,
-  leg: Leg,
-  distance: fn(Point) -> F64,
-  reach: F64,
-  reset_frames: Size,
-) -> Hold {
-  distances = @track.points.map(point => distance(point))
+// Gives a machine the run of places that are within reach of its core. The rest of the road has to
+// stay out of reach, even between two places.
+fn Layout.add_hold(edit self, leg: Leg, core: Segment, reach: F64, reset_frames: Size) -> Hold {
+  distances = @track.points.map(point => core.distance_to(point.vector()))
   first = distances.find_where(away => away < reach) else panic("the leg is in reach")
   last = distances.find_last_where(away => away < reach) else panic("the leg is in reach")
   if not distances[first..=last].all(away => away < reach + wobble) { fail leg.obstructed() }
+  for place in 1..@track.points.size {
+    if first <= place <= last + 1 { continue }
+    if move_to(@track, place).gap_to(core) < reach - wobble { fail leg.obstructed() }
+  }
 
   hold = Hold { first, last, reset_frames }
   @track.holds.push(hold)
@@ -164,7 +157,8 @@ fn Layout.add_hold(
 
 fn Layout.add_lift(edit self, leg: Leg) {
   reach = F64(@track.diameter) * 1.25
-  hold = @add_hold(leg, point => distance_to_line(point, leg.arc), reach, leg.last - leg.first)
+  shaft = Segment { from: leg.arc.from, to: leg.arc.to }
+  hold = @add_hold(leg, shaft, reach, leg.last - leg.first)
 
   // The steps on and off have to stay near the shaft's ends, and not run along it.
   for place in hold.first..=hold.last {
@@ -189,7 +183,7 @@ fn Layout.add_turnstile(edit self, leg: Leg) {
 
   ahead = leg.arc.final_heading().normalize() else panic("a step has some length")
   hub = leg.arc.position(0.5) + rotated(ahead, -pi / 2) * (turnstile.hub_offset * diameter)
-  hold = @add_hold(leg, point => (point.vector() - hub).length(), turnstile.reach * diameter, 0)
+  hold = @add_hold(leg, Segment { from: hub, to: hub }, turnstile.reach * diameter, 0)
   if hold.first < leg.first or hold.last > leg.last { fail leg.obstructed() }
 
   @turnstiles.push(Turnstile { middle: (leg.first + leg.last) / 2, ahead, hold })
