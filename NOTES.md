@@ -27,7 +27,8 @@
   slows the traveler to 0.7 of walking speed. A door doesn't slow it.
 - A lift is busy from when a copy comes near the car until the empty car is back. A pause in the car
   or beside it counts.
-- The steps on and off a lift may overlap its shaft within two travelers of the end, with no car.
+- The steps on and off a lift have to stay clear of the open shaft, so a road that meets it at less
+  than about 40 degrees is refused.
 - A turnstile stands on the traveler's left, and serves one copy at a time.
 - A door opens for any copy that's near, from any side, and stays open if they come too often. For
   a traveler that's fast enough to hop through it between two frames, it opens from further away.

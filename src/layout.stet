@@ -155,15 +155,24 @@ fn Layout.add_hold(edit self, leg: Leg, core: Segment, reach: F64, reset_frames:
   hold
 }
 
+// The core of what's left open when the car is at a shaft's start. It begins two travelers along,
+// so its reach ends at the car's edge. In a shorter shaft, it's just that point.
+fn open_shaft(shaft: Segment, diameter: Length) -> Segment {
+  fraction = 2 * F64(diameter) / (shaft.to - shaft.from).length()
+  from = shaft.from.mix(shaft.to, fraction)
+  Segment { from, to: if fraction < 1 { shaft.to } else { from } }
+}
+
 fn Layout.add_lift(edit self, leg: Leg) {
   reach = F64(@track.diameter) * 1.25
   shaft = Segment { from: leg.arc.from, to: leg.arc.to }
   hold = @add_hold(leg, shaft, reach, leg.last - leg.first)
 
-  // The steps on and off have to stay near the shaft's ends, and not run along it.
-  for place in hold.first..=hold.last {
-    nearest_ride = @track.points[place.clamp(leg.first, leg.last)]
-    if not @track.points[place].is_within(2 * @track.diameter, nearest_ride) {
+  // The steps on and off may only use the end of the shaft where the car is waiting.
+  for place in max(hold.first, 1)..=min(hold.last + 1, @last_place()) {
+    if leg.first < place <= leg.last { continue }
+    from_car = if place <= leg.first { shaft } else { Segment { from: shaft.to, to: shaft.from } }
+    if move_to(@track, place).gap_to(open_shaft(from_car, @track.diameter)) < reach {
       fail leg.obstructed()
     }
   }

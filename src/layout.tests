@@ -113,3 +113,10 @@ test "refuses a step on or off a lift that goes through the open shaft" {
   expect mistake_in("start 0 40\nwalk 0 0\nlift 0 40")
     == "3: another part of the route runs through this lift"
 }
+
+test "a road may meet a lift of any length at 45 degrees or more, at any speed" {
+  settings = "speed {each(10, 100, 100_000)}\nsize {each(1, 24)}"
+  (length, rise) = (each(1, 16, 40, 200), each(100, 0, -100))
+  steps = "start -100 {rise}\nwalk 0 0\nlift 0 {length}\n{each("walk", "lift")} 100 {length - rise}"
+  expect mistake_in("{settings}\n{steps}") == "no mistake"
+}
