@@ -13,6 +13,10 @@ test "the loop is lengthened until the car can get back in time" {
   expect fold_route("loop 4\n{shaft}").1.loop_frames == 12 + 5
 }
 
+test "a loop that's just long enough for the ride and the trip back is kept" {
+  expect fold_route("loop 50\nstart 0 0\nlift 0 200").1.loop_frames == 25 + 25
+}
+
 test "every copy finds the car there, and the car never jumps, however the pauses fall" {
   // A wait in the car is the only way to settle the crossing that follows.
   steps = "start 0 0\nwalk 100 0\nwait 30\nlift 100 60\nwait 4\nwalk 50 60\nwalk 50 -50"
