@@ -1,6 +1,6 @@
 // A lift with one car, which carries a copy along its shaft and then goes back empty for the next.
 import ./animation { Animation }
-import ./track { Hold, arrival_at }
+import ./track { Hold, arrival_at, busy_frames }
 
 // The ride runs from the place `boarding` to the place `landing`. The hold also covers the steps on
 // and off, and the trip back.
@@ -50,4 +50,15 @@ pub proof fn car_never_jumps(lift: Lift, folded: Animation, frame: Int, next: In
   track.arrivals_rise(folded.track, folded.pauses, hold.last, hold.last + 1)
   animation.journey_has(folded, hold.first, entered)
   animation.journey_has(folded, hold.last, gone - 1)
+}
+
+// The loop is never lengthened for a car that's only standing by. If the lift's busy time fills the
+// loop, then in every frame it has a copy or isn't back yet.
+pub proof fn no_frame_is_wasted(lift: Lift, folded: Animation, frame: Int) {
+  require folded.track.holds.has(lift.hold)
+  require busy_frames(folded.track, folded.pauses, lift.hold) == folded.loop_frames
+  claim if lift.car_in(folded, frame) returns car
+      and folded.place_in_hold(lift.hold, frame) returns rider {
+    rider is not none or car > lift.boarding
+  }
 }
