@@ -25,8 +25,8 @@
 - Each step is rounded to a whole number of frames, at least one, so its speed may be a little off.
 - A lift eases in and out at twice walking speed on average, and goes back just as fast. A turnstile
   slows the traveler to 0.7 of walking speed. A door doesn't slow it.
-- A lift is busy from when a copy comes near the car until the empty car is back. A pause in the car
-  or beside it counts.
+- A lift is busy from when a copy comes near the car until the empty car is back, and the next copy
+  may come in that very frame. A pause in the car or beside it counts.
 - The steps on and off a lift have to stay clear of the open shaft, so a road that meets it at less
   than about 40 degrees is refused.
 - A turnstile stands on the traveler's left, and serves one copy at a time.

@@ -166,7 +166,7 @@ fn open_shaft(shaft: Segment, diameter: Length) -> Segment {
 fn Layout.add_lift(edit self, leg: Leg) {
   reach = F64(@track.diameter) * 1.25
   shaft = Segment { from: leg.arc.from, to: leg.arc.to }
-  hold = @add_hold(leg, shaft, reach, leg.last - leg.first)
+  hold = @add_hold(leg, shaft, reach, leg.last - leg.first - 1)
 
   // The steps on and off may only use the end of the shaft where the car is waiting.
   for place in max(hold.first, 1)..=min(hold.last + 1, @last_place()) {

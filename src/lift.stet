@@ -3,9 +3,11 @@ import ./animation { Animation }
 import ./track { Hold, arrival_at, busy_frames }
 
 // The ride runs from the place `boarding` to the place `landing`. The hold also covers the steps on
-// and off, and the trip back.
+// and off, and the frames in which the car is on its way back. In the frame that it gets there, the
+// next copy may come.
 pub data Lift { boarding: Size, landing: Size, hold: Hold }
-  where hold.first <= boarding <= landing <= hold.last and hold.reset_frames == landing - boarding
+  where hold.first <= boarding <= landing <= hold.last
+    and hold.reset_frames == landing - boarding - 1
 
 // Returns the place on the ride where the car is.
 pub fn Lift.car_in(self, animation: Animation, frame: Int) -> Size {

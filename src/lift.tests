@@ -10,7 +10,7 @@ test "the car waits, carries the copy, lets it off and goes back the way it came
 }
 
 test "the loop is lengthened until the car can get back in time" {
-  expect fold_route("loop 4\n{shaft}").1.loop_frames == 12 + 5
+  expect fold_route("loop 4\n{shaft}").1.loop_frames == 12 + 4
 }
 
 test "a loop that's just long enough for the ride and the trip back is kept" {

@@ -33,10 +33,10 @@ test "names the lines that would meet, and the pause that parts them" {
 
 test "names a machine that's too slow for the loop" {
   expect report_for("start 0 0\nlift 0 208") == """
-    Loop: 53 frames (2.12 s), since no permitted pauses work in 50 to 52 frames
+    Loop: 52 frames (2.08 s), since no permitted pauses work in 50 to 51 frames
     Journey: 27 frames (1.08 s), with up to 1 copy at once
     In 50 frames, with no pauses:
-      line 2 needs 53 frames for each copy
+      line 2 needs 52 frames for each copy
     """
 }
 
