@@ -31,6 +31,10 @@ spec fn limits_in(steps: [Step]) -> [Int] {
   steps.filter_map(step => if step.action is :wait(longest) { Int(longest) } else { none })
 }
 
+spec fn count_of(steps: [Step], way: Way) -> Int {
+  steps.count(step => step.action is :go(taken, _) and taken == way)
+}
+
 // A straight line or a circular arc. `turn` is how far the heading changes along it, in radians.
 data Arc { from: Vec2<F64>, to: Vec2<F64>, turn: F64 }
 
@@ -214,7 +218,17 @@ pub fn lay_out(route: Route) -> Layout {
     result.settings == route.settings and result.track.diameter == route.settings.diameter
   }
 
-  claim if succeeds { result.holds_its_machines() }
+  // None of the route's machines is left out, and the planner leaves time for nothing else.
+  claim if succeeds {
+    result.doors.size == count_of(route.steps, :door)
+      and result.lifts.size == count_of(route.steps, :lift)
+      and result.turnstiles.size == count_of(route.steps, :turnstile)
+  }
+
+  claim if succeeds {
+    result.holds_its_machines()
+      and result.track.holds.size == result.lifts.size + result.turnstiles.size
+  }
 
   // The planner is given each of the route's waits, with its own limit, and no others.
   claim if succeeds { limits_of(result.track.waits) == limits_in(route.steps) }
@@ -222,7 +236,12 @@ pub fn lay_out(route: Route) -> Layout {
   track = Track { diameter: route.settings.diameter, points: [route.start], waits: [] }
   var layout = Layout { settings: route.settings, track, point_lines: [route.start_line] }
   var here = route.start, heading: Vec2<F64>? = none, legs = List<Leg>()
-  for step in route.steps {
+  for at, step in route.steps {
+    invariant limits_of(layout.track.waits) == limits_in(route.steps[..at])
+    invariant every way: Way {
+      legs.count(leg => leg.way == way) == count_of(route.steps[..at], way)
+    }
+
     match step.action {
       :wait(longest) => layout.add_wait(longest, step.line)
       :go(way, target) => {
@@ -235,7 +254,12 @@ pub fn lay_out(route: Route) -> Layout {
   }
 
   // These come last, because a machine has to be clear of the later steps too.
-  for leg in legs {
+  for at, leg in legs {
+    invariant layout.doors.size == legs[..at].count(done => done.way == :door)
+    invariant layout.lifts.size == legs[..at].count(done => done.way == :lift)
+    invariant layout.turnstiles.size == legs[..at].count(done => done.way == :turnstile)
+    invariant layout.track.holds.size == layout.lifts.size + layout.turnstiles.size
+
     match leg.way {
       :walk | :bend => {}
       :door => layout.add_door(leg.arc)
