@@ -114,6 +114,13 @@ table Extreme | setting: Str {
   short       | "loop 1"
 }
 
+fn check_still(laid_out: layout.Layout) {
+  animation = fold.fold(laid_out.track, laid_out.settings.loop_frames)
+  svg = picture.draw(laid_out, animation, Reel.still(3))
+  expect svg.ends_with("</svg>\n") and not svg.contains("NaN") and not svg.contains("inf")
+  expect report.describe(laid_out, animation).starts_with("Loop: ")
+}
+
 test "any route is drawn, or is refused with a message" (extreme: Extreme, moves: Moves) {
   var text = "{extreme.setting}\nstart 0 0\nwalk 0 9\n"
   for move in moves {
@@ -128,10 +135,14 @@ test "any route is drawn, or is refused with a message" (extreme: Extreme, moves
     return
   }
 
-  animation = fold.fold(laid_out.track, laid_out.settings.loop_frames)
-  svg = picture.draw(laid_out, animation, Reel.still(3))
-  expect svg.ends_with("</svg>\n") and not svg.contains("NaN") and not svg.contains("inf")
-  expect report.describe(laid_out, animation).starts_with("Loop: ")
+  check_still(laid_out)
+}
+
+test "a bend that swings out for most of an hour is drawn in good time" {
+  text = "{each("size 100000", "loop 1")}\nstart 0 0\nwalk 1 150\nbend 0 -150"
+  laid_out = layout.lay_out(route.parse(text))
+  expect laid_out.track.points.size > 70_000
+  check_still(laid_out)
 }
 
 // A route of a few steps, with any settings that keep its picture small. The lengths follow the
