@@ -2,7 +2,8 @@
 // copy goes first. The crossings are the same for every loop, so they're only found once.
 import ./animation { Animation, LoopFrames, is_clear, meets }
 import ./search { Choice, Limit, fits, keeps_all }
-import ./track { Track, arrivals_rise, delay, is_journey, stage_of }
+import ./track { Track, arrivals_rise, delay, is_journey, stage_of, stage_splits_waits }
+import ./trail { Trail }
 
 // The stages in which the traveler reaches and leaves a place. They differ only at a wait.
 data Stay { reached: Size, left: Size }
@@ -61,6 +62,27 @@ spec fn is_index(latest: Map<(Stay, Stay), Size>, crossings: [Crossing]) -> Bool
   }
 }
 
+// Returns the end of the run of places, from this one, that all have its stay.
+fn Stay.end(self, track: Track, place: Size) -> Size {
+  proved require place < track.points.size and @is_at(track, place)
+  claim result > place and every later in place..result { @is_at(track, later) }
+
+  end = if track.waits.get(@reached) is some(next) {
+    max(next.place, place + 1)
+  } else {
+    track.points.size
+  }
+
+  prove every later in place..end { @is_at(track, later) } by {
+    stage_splits_waits(track, place)
+    stage_splits_waits(track, place + 1)
+    stage_splits_waits(track, later)
+    stage_splits_waits(track, later + 1)
+  }
+
+  end
+}
+
 pub fn find_crossings(track: Track) -> List<Crossing> {
   claim every crossing in result { crossing.is_on(track) }
   claim has_every_overlap(track, result)
@@ -70,18 +92,24 @@ pub fn find_crossings(track: Track) -> List<Crossing> {
     Stay { reached: track.stage(place), left: track.stage(place + 1) }
   })
 
+  trail = Trail.new(track.points)
   var crossings = List<Crossing>(), latest = Map<(Stay, Stay), Size>()
   for gap in 0..places {
     invariant is_index(latest, crossings)
     invariant has_gaps_below(track, crossings, gap)
 
-    for place in 0..places - gap {
+    var place: Size = 0
+    while place < places - gap {
       invariant every crossing in crossings { crossing.is_on(track) and crossing.most_gap <= gap }
       invariant is_index(latest, crossings)
       invariant has_gaps_below(track, crossings, gap)
       invariant every done in 0..place { is_found(track, crossings, done, gap) }
 
-      if not track.overlaps(place, place + gap) { continue }
+      if not track.overlaps(place, place + gap) {
+        place += 1 + trail.safe_steps(track.diameter, place, place + gap)
+        continue
+      }
+
       early = stays[place]
       late = stays[place + gap]
       if latest.get((early, late)) is some(index) and gap <= crossings[index].most_gap + 1 {
@@ -90,6 +118,9 @@ pub fn find_crossings(track: Track) -> List<Crossing> {
         latest[(early, late)] = crossings.size
         crossings.push(Crossing { early, late, least_gap: gap, most_gap: gap })
       }
+
+      // Until one of the stays changes, any more overlaps at this gap are the same crossing.
+      place = min(early.end(track, place), late.end(track, place + gap) - gap)
     }
   }
 
