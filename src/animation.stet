@@ -1,6 +1,7 @@
 // A journey folded into a loop. A new copy sets out in frame 0 of every loop, and always has.
 import ./geometry { Point }
 import ./track { Hold, Track, arrival_at, busy_frames, is_at, is_journey }
+import ./trail { Trail }
 
 pub type LoopFrames = Size where it >= 1
 
@@ -62,7 +63,7 @@ pub fn Animation.of(track: Track, loop_frames: LoopFrames, pauses: [Size]) -> An
   Animation { track, loop_frames, pauses, journey }
 }
 
-// Returns the ages of every two copies that overlap, the younger first.
+// For each age at which a copy overlaps a younger one, returns the nearest such age and its own.
 pub fn overlapping_ages(
   track: Track,
   journey: [Size],
@@ -70,11 +71,11 @@ pub fn overlapping_ages(
 ) -> List<(Size, Size)> {
   claim result.is_empty() == is_clear(track, journey, loop_frames)
 
+  trail = Trail.new(journey.map(place => track.points[place]))
   var pairs = List<(Size, Size)>()
   for older in 0..journey.size {
-    for laps in 1..older / loop_frames + 1 {
-      younger = older - laps * loop_frames
-      if track.overlaps(journey[younger], journey[older]) { pairs.push((younger, older)) }
+    if trail.laps_to_overlap(track.diameter, older, loop_frames) is some(laps) {
+      pairs.push((older - laps * loop_frames, older))
     }
   }
 

@@ -1,7 +1,8 @@
 // Tells the artist what became of her loop, and why.
-import ./animation { Animation, overlapping_ages }
+import ./animation { Animation }
 import ./geometry { units_per_pixel }
 import ./layout { Layout }
+import ./trail { Trail }
 
 fn frames(count: Int) -> Text { count.with_noun("frame", "frames") }
 
@@ -13,15 +14,22 @@ fn duration(count: Int, fps: Int) -> Text {
 fn troubles(layout: Layout) -> List<Text> {
   track = layout.track
   asked = layout.settings.loop_frames
-  unpaused: List<Size> = List.filled_by(track.points.size, place => place)
+  trail = Trail.new(track.points)
   var found = List<Text>(), seen = Set<(Int, Int)>()
-  for (younger, older) in overlapping_ages(track, unpaused, asked) {
-    lines = (layout.point_lines[younger], layout.point_lines[older])
-    if seen.has(lines) { continue }
-    seen.add(lines)
-    point = track.points[older]
-    near = "{point.x / units_per_pixel} {point.y / units_per_pixel}"
-    found.push("line {lines.1} would meet line {lines.0}, near {near}")
+  for older, point in track.points {
+    var least_laps: Size = 1
+    while trail.laps_to_overlap(track.diameter, older, asked, least_laps) is some(laps) {
+      (line, met) = (layout.point_lines[older], layout.point_lines[older - laps * asked])
+      if not seen.has((line, met)) {
+        seen.add((line, met))
+        near = "{point.x / units_per_pixel} {point.y / units_per_pixel}"
+        found.push("line {line} would meet line {met}, near {near}")
+      }
+
+      // Any other copies on that line would add nothing.
+      line_start = layout.point_lines.partition_point(earlier => earlier < met)
+      least_laps = (older - line_start) / asked + 1
+    }
   }
 
   for index, hold in track.holds {

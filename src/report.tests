@@ -31,6 +31,16 @@ test "names the lines that would meet, and the pause that parts them" {
       """
 }
 
+test "names each two lines that would meet just once, however many copies are on them" {
+  expect troubles(fold_route("loop 1\nstart 0 0\nwalk 8 0\nwalk 16 0").0) == [
+    "line 3 would meet line 2, near 4 0",
+    "line 3 would meet line 3, near 8 0",
+    "line 4 would meet line 3, near 12 0",
+    "line 4 would meet line 2, near 12 0",
+    "line 4 would meet line 4, near 16 0",
+  ]
+}
+
 test "names a machine that's too slow for the loop" {
   expect report_for("start 0 0\nlift 0 208") == """
     Loop: 52 frames (2.08 s), since no permitted pauses work in 50 to 51 frames

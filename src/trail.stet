@@ -57,6 +57,39 @@ pub fn Trail.safe_steps(self, diameter: Length, one: Size, other: Size) -> Size 
   steps
 }
 
+// Looks back from a point, a lap at a time, and returns the first number of laps from `least_laps`
+// at which another traveler would overlap one there.
+pub fn Trail.laps_to_overlap(
+  self,
+  diameter: Length,
+  from: Size,
+  lap: Size,
+  least_laps: Size = 1,
+) -> Size? {
+  require from < @points.size, lap >= 1
+  claim if result is some(laps) {
+    least_laps <= laps <= from / lap
+      and @points[from - laps * lap].is_within(diameter, @points[from])
+  }
+
+  claim every laps in least_laps..(result else (from / lap + 1)) {
+    not @points[from - laps * lap].is_within(diameter, @points[from])
+  }
+
+  var laps = least_laps
+  while laps <= from / lap {
+    invariant every done in least_laps..min(laps, from / lap + 1) {
+      not @points[from - done * lap].is_within(diameter, @points[from])
+    }
+
+    behind = from - laps * lap
+    if @points[behind].is_within(diameter, @points[from]) { return laps }
+    laps += 1 + @safe_steps(diameter, behind, from) / lap
+  }
+
+  none
+}
+
 proof fn stays_near(trail: Trail, from: Int, to: Int, steps: Int) {
   require 0 <= from <= to < trail.points.size, to - from <= steps
   claim is_near(trail.points[from], trail.points[to], steps * trail.stride)

@@ -1,12 +1,12 @@
 #!/usr/bin/env python3
-# A route's length alone mustn't make the command slow. Each of these has half a million frames or
-# so, and would take minutes if every place were compared with every other.
+# A route's length alone mustn't make the command slow. Each of these lasts for hours, and
+# would take a minute or more if every place were compared with every other.
 import itertools, os, subprocess
 
 ROUTES = [
     "speed 1\nstart 0 0\nwalk 20000 0",
     "speed 15\nstart 0 0\nwalk 1 150\nbend 0 -150",
-    "speed 25\nstart -90000 0\ndoor 90000 0\nlift 90000 90\nwalk 90000 90000\nwait 40\n"
+    "speed 50\nstart -90000 0\ndoor 90000 0\nlift 90000 90\nwalk 90000 90000\nwait 40\n"
     "turnstile 0 90000\nwalk 0 -90000",
 ]
 
