@@ -73,12 +73,7 @@ fn Stay.end(self, track: Track, place: Size) -> Size {
     track.points.size
   }
 
-  prove every later in place..end { @is_at(track, later) } by {
-    stage_splits_waits(track, place)
-    stage_splits_waits(track, place + 1)
-    stage_splits_waits(track, later)
-    stage_splits_waits(track, later + 1)
-  }
+  prove every later in place..end { @is_at(track, later) } by { stage_splits_waits(track, place) }
 
   end
 }

@@ -89,7 +89,6 @@ fn Bounds.add(edit self, limit: Limit) {
 
   onward = copy @most[limit.to]
   for from, edit row in @most {
-    invariant @most.size == (old @most).size
     invariant every done in 0..from { is_row_with(@most[done], old @most, done, limit) }
     invariant every rest in from..@most.size { @most[rest] == (old @most)[rest] }
 
@@ -98,6 +97,7 @@ fn Bounds.add(edit self, limit: Limit) {
     for to in 0..row.size { row[to] = min(row[to], through + onward[to]) }
   }
 
+  // One pass is enough, since no tightest way goes through the new limit twice.
   proof adding_keeps_tight(old @most, @most, limit)
 }
 
