@@ -5,7 +5,12 @@
   line in the route names a spot and the longest pause there. The traveler pauses nowhere else.
 - **How does she draw the route?** Here she writes it as a text file, with a line for each step.
 - **How hard must the pauses be tried?** Here every combination counts, so a loop is only given up
-  when none can work. On a route that's knotted enough, that can take a very long time.
+  when none can work. On a route that's knotted enough, that can take a very long time. The
+  alternative is a time limit, after which the loop is lengthened though some pauses might do.
+- **May a road cross right beside a door?** Here it may. The door opens, but its posts aren't
+  obstacles, so the copy is drawn over them. The alternative is to refuse the route, as for a lift.
+- **How long may a journey be?** Here there's no limit, so settings such as `fps 100000` with
+  `speed 1` can ask for more frames than fit in memory. The alternative is to refuse a long one.
 
 ## Rules that must always hold
 1. The picture repeats exactly after a whole number of frames.
@@ -32,7 +37,6 @@
 - A turnstile stands on the traveler's left, and serves one copy at a time.
 - A door opens for any copy that's near, from any side, and stays open if they come too often. For
   a traveler that's fast enough to hop through it between two frames, it opens from further away.
-- A door's posts aren't obstacles, so a road that crosses right beside one runs through it.
 - Copies appear and vanish under a roof at each end, where they still mustn't overlap.
 - A copy's color shows how far along the route it is, and it shuts its eyes while it pauses.
 - A setting may be on any line, but only once. One spot can't have two waits.

@@ -59,10 +59,11 @@ Positions are whole pixels, with y running down the page. The picture is sized t
 The route may cross itself anywhere but through a lift or a turnstile. If your loop was lengthened,
 put a `wait` between the two lines that meet, a little clear of the crossing, or shorten the lift.
 
-A minute-long route takes about a second at most in our trials, even as a random scribble, and a plain
-one of 100 minutes takes 13 seconds. But the search never settles for a longer loop to save time,
-so it can run for a very long time if a dozen passes share one crossing and all have long waits.
-Shorter waits, or asking for a longer loop, cure that.
+A minute-long route with up to a hundred waits usually takes well under a second, even as a random
+scribble, and a plain one of five hours takes a few seconds. But the search never settles for a longer
+loop to save time. It can take minutes if a route with hundreds of waits has to be lengthened a lot,
+and there's no telling how long if a dozen passes share one crossing and all have long waits. Fewer
+or shorter waits, or asking for a longer loop, cure that.
 
 ## What's proved and what's tested
 Most proofs start from the route once it's laid out as a position for each frame. All of them end
@@ -75,9 +76,13 @@ the search ends, and that no arithmetic overflows, isn't proved. An overflow wou
 - In any frame, the centers of any two copies are at least the route's `size` apart.
 - The traveler pauses only at a wait, and for no longer than its line allows.
 - When the loop is lengthened, no permitted pauses would have worked in yours, or in any between.
+  A plan only works if each lift and turnstile has one copy at a time within its reach.
+- The layout has as many doors, lifts and turnstiles as the route, and the loop leaves time for no
+  other machine.
 - The drawing code is given that loop, whole and at the route's `fps`, or else one still.
 - A door is wide open whenever a copy is within its reach.
-- A lift or a turnstile is ready again before the next copy comes.
+- A lift or a turnstile is ready again before the next copy comes. If a lift's busy time fills the
+  loop, its car never stands idle.
 - A lift's car is with any copy that's riding it. It stays in its shaft, and never skips one of the
   ride's positions, on its way back or at the loop's seam.
 
@@ -89,6 +94,8 @@ the search ends, and that no arithmetic overflows, isn't proved. An overflow wou
 **Only tested:**
 - Reading the route, and the report.
 - Laying it out: the positions, where each wait and machine stands, and how far a machine reaches.
+- That a route is refused if it runs through a lift or a turnstile, even between two frames.
+- That the picture is never saved over the route.
 - That a door shuts again, and that a turnstile's arms turn with a copy and miss it.
 - That no pause is needless, and that it's taken late.
 - The SVG itself. A player in the tests works out each shape in each frame from the markup alone.
