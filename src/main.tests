@@ -100,6 +100,36 @@ test "the route is never overwritten" with scenarios {
   })
 }
 
+// The route is refused as a loop and as a still, and --out is neither created nor changed.
+fn check_refused(text: Str, message: Str) {
+  write_file("old.svg", "old")
+  for options in ["", "-o new.svg", "-o old.svg", "--frame 0", "--frame 0 -o old.svg"] {
+    expect run_command("- {options}", input: text) == refusal(1, message)
+  }
+
+  expect read_file("new.svg") is none and read_file("old.svg") == "old"
+}
+
+test "a route through a door's post is refused, however fast it goes" with scenarios {
+  across = "start 0 0\ndoor 200 0\nwalk 200 100\nwalk 100 100\nwalk 100 -100\n"
+  message = "another part of the route runs through this door's post"
+  with_tool(() => {
+    check_refused(across, "line 2: {message}")
+    check_refused("fps 1\nspeed 200\n{across}", "line 4: {message}")
+    check_refused("size 50\nstart 0 0\ndoor 74 0\nwalk 74 200\n", "line 3: {message}")
+    check_refused("size 50\nstart 0 -200\nwalk 0 0\ndoor 74 0\n", "line 4: {message}")
+  })
+}
+
+test "a route that just touches a post, or uses the doorway again, is drawn" with scenarios {
+  touching = "size 50\nstart 0 0\ndoor 76 0\nwalk 76 200\n"
+  twice = "start 0 0\ndoor 200 0\nwalk 200 100\nwalk 40 100\nwalk 40 0\nwalk 160 0\nwalk 160 -100\n"
+  with_tool(() => {
+    expect saved_timing(touching).2 == 70 and checked_show(touching) is not none
+    expect saved_timing(twice).2 == 196 and checked_show(twice) is not none
+  })
+}
+
 type Offset = Int where -150 <= it <= 150
 type Pause = Int where 1 <= it <= 40
 type Move = go(route.Way, Offset, Offset) | wait(Pause)
