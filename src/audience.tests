@@ -304,6 +304,26 @@ fn Show.check_trespassing(self) {
   }
 }
 
+// A door's posts reach 0.26 diameters either way along the road, and from 0.6 to 1.02 out to each
+// side. No copy overlaps one, even between two frames.
+fn Show.check_posts(self) {
+  journey = @journey()
+  for door in @machines(:door, "door") {
+    [left, right] = door.sprite.parts("door", 0) else panic("a door has two posts")
+    for (post, side) in [(left, 1.0), (right, -1.0)] {
+      for (ahead, out) in [(-0.26, 0.81), (0.26, 0.81), (0.0, 0.6), (0.0, 1.02)] {
+        expect post.distance_to(door.at(ahead, side * out)).abs() < door.rounding()
+      }
+
+      for age in 1..journey.size {
+        for point in points_along(journey[age - 1], journey[age], @diameter() / 4) {
+          expect post.distance_to(point) > @diameter() / 2 - door.rounding()
+        }
+      }
+    }
+  }
+}
+
 // Only a roof is painted over a copy, and one hides it as it appears and as it vanishes. Each wait
 // is marked, and nothing runs off the page.
 pub fn Show.check_scenery(self) {
@@ -345,5 +365,6 @@ pub fn Show.check_all(self) {
   @check_turnstiles()
   @check_lifts()
   @check_trespassing()
+  @check_posts()
   @check_scenery()
 }

@@ -241,7 +241,7 @@ fn huddle(way: Str, seed: u64) -> Text {
 }
 
 test "a route that crowds round a machine is only drawn if it stays out of it" with scenarios {
-  way = each("lift", "turnstile")
+  way = each("door", "lift", "turnstile")
   with_tool(() => {
     var accepted = 0
     for seed in 0..300 {
