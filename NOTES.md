@@ -7,8 +7,6 @@
 - **How hard must the pauses be tried?** Here every combination counts, so a loop is only given up
   when none can work. On a route that's knotted enough, that can take a very long time. The
   alternative is a time limit, after which the loop is lengthened though some pauses might do.
-- **May a road cross right beside a door?** Here it may. The door opens, but its posts aren't
-  obstacles, so the copy is drawn over them. The alternative is to refuse the route, as for a lift.
 - **How long may a journey be?** Here there's no limit, so settings such as `fps 100000` with
   `speed 1` can ask for more frames than fit in memory. The alternative is to refuse a long one.
 
@@ -19,6 +17,7 @@
 4. The traveler pauses only where I allowed it, and for no longer than I allowed.
 5. My loop is lengthened only if no permitted pauses would do, and by as few frames as possible.
 6. Every door is open, every lift is there and every turnstile turns for each passing copy.
+7. No copy ever overlaps a door's post, however fast it goes.
 
 ## Other rules that a user would notice
 - Copies that just touch don't overlap. Only whole frames are shown and checked, so a traveler that
@@ -37,6 +36,12 @@
 - A turnstile stands on the traveler's left, and serves one copy at a time.
 - A door opens for any copy that's near, from any side, and stays open if they come too often. For
   a traveler that's fast enough to hop through it between two frames, it opens from further away.
+- A door's posts count as having square corners. In travelers, each reaches 0.26 either way along
+  the road from the door's middle, and from 0.6 to 1.02 out to the side. They're measured at the
+  road's true slant, which the SVG rounds to a tenth of a degree.
+- It's the traveler's positions as drawn, to a tenth of a pixel, that have to clear a post, so a
+  slanting road with no room to spare may be refused. Within a billionth of a pixel is touching.
+- If several doors, lifts or turnstiles are run through, the first in the route is named.
 - Copies appear and vanish under a roof at each end, where they still mustn't overlap.
 - A copy's color shows how far along the route it is, and it shuts its eyes while it pauses.
 - A setting may be on any line, but only once. One spot can't have two waits.

@@ -56,8 +56,12 @@ Positions are whole pixels, with y running down the page. The picture is sized t
 | `lift X Y` | Ride straight there. The car has to get back in time for the next copy. |
 | `wait N` | The traveler may pause here, for up to N frames. |
 
-The route may cross itself anywhere but through a lift or a turnstile. If your loop was lengthened,
-put a `wait` between the two lines that meet, a little clear of the crossing, or shorten the lift.
+The route may cross itself anywhere but through a lift, a turnstile or a door's post. The traveler
+may touch a post, and may use the doorway again. The steps just before and after a door have to clear
+its posts too, so a door's step needs 1.52 travelers of road if a right angle joins it.
+
+If your loop was lengthened, put a `wait` between the two lines that meet, a little clear of the
+crossing, or shorten the lift.
 
 A minute-long route with up to a hundred waits usually takes well under a second, even as a random
 scribble, and a plain one of five hours takes a few seconds. But the search never settles for a longer
@@ -94,14 +98,15 @@ the search ends, and that no arithmetic overflows, isn't proved. An overflow wou
 **Only tested:**
 - Reading the route, and the report.
 - Laying it out: the positions, where each wait and machine stands, and how far a machine reaches.
-- That a route is refused if it runs through a lift or a turnstile, even between two frames.
+- That a route is refused if it runs through a lift, a turnstile or a door's post, even between two
+  frames. For posts, the refusals are compared with a slow model's on random routes.
 - That the picture is never saved over the route.
 - That a door shuts again, and that a turnstile's arms turn with a copy and miss it.
 - That no pause is needless, and that it's taken late.
 - The SVG itself. A player in the tests works out each shape in each frame from the markup alone.
   The example and a few hundred random routes are checked that way against the route's steps: the
-  loop and its rate, a copy's journey across the seam, its size as drawn, the doors' leaves and
-  lights, the rotors, the cars and the roofs. The player isn't a browser, and the road's width and
-  the decorations were only checked by eye.
+  loop and its rate, a copy's journey across the seam, its size as drawn, the doors' leaves, posts
+  and lights, the rotors, the cars and the roofs. The player isn't a browser, and the road's width
+  and the decorations were only checked by eye.
 
 The search is also compared with one that tries every combination of pauses.

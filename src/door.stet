@@ -1,13 +1,34 @@
 // A sliding door. It opens for any copy that comes near, from any side, so it never holds one up.
+import vectors { vec2 }
 import ./animation { Animation }
-import ./geometry { Length, Point }
+import ./geometry { Length, Point, Rect, Segment }
 import ./route { Amount }
+
+// In the traveler's diameters from the door's middle, with x along the road and y across it.
+const posts = [
+  Rect { low: vec2(-0.26, -1.02), high: vec2(0.26, -0.6) },
+  Rect { low: vec2(-0.26, 0.6), high: vec2(0.26, 1.02) },
+]
+
+// A billionth of a pixel, so that floating point can't turn a touch into an overlap.
+const touch_tolerance = 1e-8
 
 pub data Door {
   center: Point,
   heading: F64,          // The direction of the road through it, in radians.
   reach: Length,         // It opens for a traveler whose center is this close.
   slide_frames: Amount,  // How long it takes to open or close.
+}
+
+// Whether a traveler would overlap a post anywhere along one of these moves.
+pub fn Door.has_post_on(self, moves: [Segment], diameter: Length) -> Bool {
+  radius = 0.5 - touch_tolerance / F64(diameter)
+  turn_and_scale = vec2(@heading.cos(), -@heading.sin()) / F64(diameter)
+  moves.any(move => {
+    from = (move.from - @center.vector()).rotate(turn_and_scale)
+    to = (move.to - @center.vector()).rotate(turn_and_scale)
+    posts.any(post => Segment { from, to }.is_within(radius, post))
+  })
 }
 
 fn Door.is_needed(self, animation: Animation, frame: Int) -> Bool {

@@ -15,8 +15,8 @@ test "a door that's closing as the loop ends carries on as it starts" {
 }
 
 test "a door opens again when the route comes back past it" {
-  text = "size 10\nloop 50\nstart 0 0\ndoor 80 0\nwalk 40 32\nwalk 40 -40"
-  expect openings(text) == "00001234555554321000000000000000000123455555432100"
+  text = "size 10\nloop 50\nstart 0 0\ndoor 80 0\nwalk 48 40\nwalk 48 -40"
+  expect openings(text) == "00001234555554321000000000000000000001234555554321"
 }
 
 test "a door opens for the longest hop that there can be" {

@@ -56,6 +56,21 @@ pub fn Segment.gap_to(self, other: Segment) -> F64 {
   )
 }
 
+// A solid rectangle that's square to the axes.
+pub data Rect { low: Vec2<F64>, high: Vec2<F64> }
+
+pub fn Segment.is_within(self, distance: F64, rect: Rect) -> Bool {
+  // Most segments are too far off on one axis alone.
+  apart = (rect.low - @from.max(@to)).max(@from.min(@to) - rect.high)
+  if apart.x >= distance or apart.y >= distance { return false }
+
+  starts_inside = @from.max(rect.low).min(rect.high) == @from
+  corners = [rect.low, vec2(rect.high.x, rect.low.y), rect.high, vec2(rect.low.x, rect.high.y)]
+  starts_inside or [0, 1, 2, 3].any(k => {
+    @gap_to(Segment { from: corners[k], to: corners[(k + 1) % 4] }) < distance
+  })
+}
+
 test "the gap between segments that cross, fall short, lie in line or are points" {
   level = Segment { from: vec2(0.0, 0.0), to: vec2(8.0, 0.0) }
   (from, to, gap) = each(
@@ -69,6 +84,21 @@ test "the gap between segments that cross, fall short, lie in line or are points
 
   other = each(Segment { from, to }, Segment { from: to, to: from })
   expect level.gap_to(other) == gap and other.gap_to(level) == gap
+}
+
+test "the gap from a rectangle to a segment that's through it, in it, beside it or off a corner" {
+  rect = Rect { low: vec2(0.0, 0.0), high: vec2(8.0, 6.0) }
+  (from, to, gap) = each(
+    (vec2(4.0, -9.0), vec2(4.0, 9.0), 0.0),
+    (vec2(3.0, 3.0), vec2(5.0, 3.0), 0.0),
+    (vec2(-9.0, 8.0), vec2(19.0, 8.0), 2.0),
+    (vec2(-3.0, 3.0), vec2(-9.0, 4.0), 3.0),
+    (vec2(19.0, 4.0), vec2(3.0, 16.0), 5.0),
+  )
+
+  segment = each(Segment { from, to }, Segment { from: to, to: from })
+  expect segment.is_within(gap + 0.01, rect)
+  if gap > 0 { expect not segment.is_within(gap, rect) }
 }
 
 test "discs that touch don't overlap" {

@@ -88,7 +88,8 @@ fn Layout.last_place(self) -> Size { @track.points.size - 1 }
 data Leg { way: Way, arc: Arc, line: Int, first: Size, last: Size }
 
 fn Leg.obstructed(self) -> Mistake {
-  Mistake { line: @line, message: "another part of the route runs through this {@way.name}" }
+  obstacle = if @way is :door { "door's post" } else { @way.name }
+  Mistake { line: @line, message: "another part of the route runs through this {obstacle}" }
 }
 
 fn Layout.follow(edit self, way: Way, arc: Arc, line: Int) -> Leg {
@@ -112,13 +113,22 @@ fn move_to(track: Track, place: Size) -> Segment {
   Segment { from: track.points[place - 1].vector(), to: track.points[place].vector() }
 }
 
-// A door opens for a copy that could touch a leaf. A fast one could hop through the doorway without
-// ever coming that close, so the reach also takes in the nearer end of each such move.
-fn door_reach(track: Track, center: Point) -> Length {
-  var reach = track.diameter * 12 / 10
+fn moves_within(track: Track, distance: F64, center: Point) -> List<Segment> {
+  var moves = List<Segment>()
   for place in 1..track.points.size {
     move = move_to(track, place)
-    if move.distance_to(center.vector()) < F64(track.diameter) * 0.6 {
+    if move.distance_to(center.vector()) < distance { moves.push(move) }
+  }
+
+  moves
+}
+
+// A door opens for a copy that could touch a leaf. A fast one could hop through the doorway without
+// ever coming that close, so the reach also takes in the nearer end of each such move.
+fn door_reach(moves: [Segment], diameter: Length, center: Point) -> Length {
+  var reach = diameter * 12 / 10
+  for move in moves {
+    if move.distance_to(center.vector()) < F64(diameter) * 0.6 {
       nearer = min((move.from - center.vector()).length(), (move.to - center.vector()).length())
       reach = max(reach, 1 + (nearer.floor().to_int() else panic("both ends are on the page")))
     }
@@ -127,14 +137,20 @@ fn door_reach(track: Track, center: Point) -> Length {
   reach
 }
 
-fn Layout.add_door(edit self, arc: Arc) {
-  center = Point.nearest(arc.position(0.5)) else panic("both ends are on the page")
-  @doors.push(Door {
+fn Layout.add_door(edit self, leg: Leg) {
+  center = Point.nearest(leg.arc.position(0.5)) else panic("both ends are on the page")
+
+  // From any further off, a traveler can't touch any part of the door.
+  nearby = moves_within(@track, 2 * F64(@track.diameter), center)
+  door = Door {
     center,
-    heading: angle_of(arc.final_heading()),
-    reach: door_reach(@track, center),
+    heading: angle_of(leg.arc.final_heading()),
+    reach: door_reach(nearby, @track.diameter, center),
     slide_frames: @settings.fps.ceil_div(5),
-  })
+  }
+
+  if door.has_post_on(nearby, @track.diameter) { fail leg.obstructed() }
+  @doors.push(door)
 }
 
 // Rounding a point can move it by 0.71 units, so a slow traveler's distance can wobble by twice
@@ -262,7 +278,7 @@ pub fn lay_out(route: Route) -> Layout {
 
     match leg.way {
       :walk | :bend => {}
-      :door => layout.add_door(leg.arc)
+      :door => layout.add_door(leg)
       :lift => layout.add_lift(leg)
       :turnstile => layout.add_turnstile(leg)
     }

@@ -89,7 +89,7 @@ test "a door is drawn across its road, and opens for each copy, whichever way th
 }
 
 test "a door is drawn open for a copy that crosses its road, or that comes back through it" {
-  onward = each("walk 50 60\nwalk 50 -60", "walk 0 0")
+  onward = each("walk 69 60\nwalk 69 -60", "walk 0 0")
   show_of("loop 90\nstart 0 0\ndoor 100 0\n{onward}").check_doors()
 }
 

@@ -7,7 +7,7 @@ ROUTES = [
     "speed 1\nstart 0 0\nwalk 20000 0",
     "speed 15\nstart 0 0\nwalk 1 150\nbend 0 -150",
     "speed 50\nstart -90000 0\ndoor 90000 0\nlift 90000 90\nwalk 90000 90000\nwait 40\n"
-    "turnstile 0 90000\nwalk 0 -90000",
+    "turnstile 0 90000\nwalk 40 -90000",
 ]
 
 runs = [*itertools.product(ROUTES, ["", "loop 1"]), *itertools.product(ROUTES[:2], ["size 100000"])]
