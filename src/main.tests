@@ -130,6 +130,15 @@ test "a route that just touches a post, or uses the doorway again, is drawn" wit
   })
 }
 
+test "a journey that's too long is refused at the first step that takes it over" with scenarios {
+  message = "the journey would be longer than 1,000,000 frames"
+  with_tool(() => {
+    crawl = "fps 100000\nspeed 1\n"
+    check_refused("{crawl}start 0 0\nwalk 5 0\nwalk 10 0\nwalk 11 0\n", "line 5: {message}")
+    check_refused("{crawl}start -100000 0\nwalk 100000 0\n", "line 4: {message}")
+  })
+}
+
 type Offset = Int where -150 <= it <= 150
 type Pause = Int where 1 <= it <= 40
 type Move = go(route.Way, Offset, Offset) | wait(Pause)
