@@ -250,3 +250,22 @@ test "of several machines that are run through, the first in the route is named"
   expect mistake_in("{machines}\nwalk 500 99\nwalk 400 99\nwalk 400 -99\nwalk 100 -99\nwalk 100 99")
     == "2: another part of the route runs through this {part}"
 }
+
+const too_long = "the journey would be longer than 1,000,000 frames"
+
+test "any kind of step may end in the millionth frame, but no later, whatever the waits" {
+  (way, frames) =
+    each(("walk", 208), ("bend", 327), ("door", 208), ("lift", 104), ("turnstile", 298))
+
+  // At a pixel a frame, the walks take a million frames, less the start's x.
+  walks = [1, -1, 1, -1, 1, 0].map(side => "walk {side * 100_000} 0").join("\n")
+  steps = "{walks}\nwait 100000\n{way} 0 208\nwait 100000\nfps 100"
+  expect layout_of("start {frames + 1} 0\n{steps}").track.points.size == 1_000_000
+  expect mistake_in("start {frames} 0\n{steps}\nwalk 0 209") == "9: {too_long}"
+  expect mistake_in("start {frames + 1} 0\n{steps}\nwalk 0 209") == "12: {too_long}"
+}
+
+test "the longest step of each kind is refused" {
+  crawl = "fps 100000\nspeed 1\nstart -99999 -99999\nwalk -100000 -100000"
+  expect mistake_in("{crawl}\n{each(Way.all).name} 100000 99300") == "5: {too_long}"
+}

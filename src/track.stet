@@ -16,7 +16,12 @@ pub fn Hold.least_frames(self) -> Int { @last + 1 - @first + @reset_frames }
 
 pub type Waits = List<Wait> where every k in 1..it.size { it[k - 1].place < it[k].place }
 
-pub data Track { diameter: Length, points: List<Point>, waits: Waits, holds: List<Hold> = [] }
+// The longest journey, in frames before any pauses.
+pub const max_places = 1_000_000
+
+pub type Points = List<Point> where it.size <= max_places
+
+pub data Track { diameter: Length, points: Points, waits: Waits, holds: List<Hold> = [] }
   where every wait in waits { wait.place < points.size }
     and every hold in holds { hold.last < points.size }
 

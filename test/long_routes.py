@@ -19,3 +19,27 @@ for route, setting in runs:
         timeout=30,
     )
     assert done.returncode == 0 and done.stdout.endswith(b"</svg>\n"), (route, setting, done.stderr)
+
+# The longest journey is drawn, and pauses may take it past a million frames.
+LONGEST = [
+    ("fps 37037\nspeed 1\nsize 30\nstart 0 0\nwalk 27 0", "1,000,000"),
+    (
+        "speed 25\nsize 6\nstart 0 0\nwalk 50 0\nwalk 50 25\nwait 9\nwalk 25 25\nwalk 25 -100000\n"
+        "walk 100000 -100000\nwalk 100000 100000\nwalk -100000 100000\nwalk -100000 -100000\n"
+        "walk -1000 -100000\nwalk -1000 899",
+        "1,000,009",
+    ),
+]
+
+for route, frames in LONGEST:
+    done = subprocess.run(
+        [os.environ["PROGRAM"], "-", "--frame", "0", "-o", "out.svg"],
+        input=route,
+        text=True,
+        capture_output=True,
+        timeout=30,
+    )
+    assert done.returncode == 0 and done.stdout == "", (route, done.stderr)
+    assert f"Journey: {frames} frames" in done.stderr, (route, done.stderr)
+    assert open("out.svg").read().endswith("</svg>\n")
+    os.remove("out.svg")
