@@ -7,8 +7,6 @@
 - **How hard must the pauses be tried?** Here every combination counts, so a loop is only given up
   when none can work. On a route that's knotted enough, that can take a very long time. The
   alternative is a time limit, after which the loop is lengthened though some pauses might do.
-- **How long may a journey be?** Here there's no limit, so settings such as `fps 100000` with
-  `speed 1` can ask for more frames than fit in memory. The alternative is to refuse a long one.
 
 ## Rules that must always hold
 1. The picture repeats exactly after a whole number of frames.
@@ -18,6 +16,8 @@
 5. My loop is lengthened only if no permitted pauses would do, and by as few frames as possible.
 6. Every door is open, every lift is there and every turnstile turns for each passing copy.
 7. No copy ever overlaps a door's post, however fast it goes.
+8. A journey of more than 1,000,000 frames before any pauses is refused promptly and in little
+   memory, however long it would be.
 
 ## Other rules that a user would notice
 - Copies that just touch don't overlap. Only whole frames are shown and checked, so a traveler that
@@ -41,7 +41,8 @@
   road's true slant, which the SVG rounds to a tenth of a degree.
 - It's the traveler's positions as drawn, to a tenth of a pixel, that have to clear a post, so a
   slanting road with no room to spare may be refused. Within a billionth of a pixel is touching.
-- If several doors, lifts or turnstiles are run through, the first in the route is named.
+- If several doors, lifts or turnstiles are run through, the first in the route is named. A journey
+  that's too long is refused for that, before any machine is looked at.
 - Copies appear and vanish under a roof at each end, where they still mustn't overlap.
 - A copy's color shows how far along the route it is, and it shuts its eyes while it pauses.
 - A setting may be on any line, but only once. One spot can't have two waits.

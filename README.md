@@ -60,6 +60,9 @@ The route may cross itself anywhere but through a lift, a turnstile or a door's 
 may touch a post, and may use the doorway again. The steps just before and after a door have to clear
 its posts too, so a door's step needs 1.52 travelers of road if a right angle joins it.
 
+A journey may have 1,000,000 frames at most before any pauses, counting the start as one. Pauses may
+take it past that. A longer one is refused at the first step that takes it over, even with `--frame`.
+
 If your loop was lengthened, put a `wait` between the two lines that meet, a little clear of the
 crossing, or shorten the lift.
 
@@ -94,6 +97,8 @@ the search ends, and that no arithmetic overflows, isn't proved. An overflow wou
 - The search's plan has no overlap, forbidden pause or late machine. It's proved that it always
   passes this check.
 - A lift's busy time covers the whole ride and the trip back, and a turnstile's covers its middle.
+- No more than 1,000,000 positions are ever laid out. That the refusal comes at just that length, and
+  names the right line, is only tested.
 
 **Only tested:**
 - Reading the route, and the report.

@@ -5,7 +5,7 @@ import ./door { Door }
 import ./geometry { Length, Point, Segment, angle_of, units_per_pixel }
 import ./lift { Lift }
 import ./route { Mistake, Route, Settings, Step, Way }
-import ./track { Hold, Track, Wait }
+import ./track { Hold, Track, Wait, max_places }
 import ./turnstile { Turnstile }
 
 pub data Layout {
@@ -96,6 +96,13 @@ fn Layout.follow(edit self, way: Way, arc: Arc, line: Int) -> Leg {
   first = @last_place()
   var frames = frames_to_cover(arc.length() / way.pace, @settings)
   if way is :turnstile { frames = frames.round_up(2) }  // So that one place is in the middle.
+  if @track.points.size + frames > max_places {
+    fail Mistake {
+      line,
+      message: "the journey would be longer than {max_places.with_commas()} frames",
+    }
+  }
+
   for frame in 1..=frames {
     time = F64(frame) / F64(frames)
     fraction = if way is :lift { (1 - (time * pi).cos()) / 2 } else { time }  // A lift eases.

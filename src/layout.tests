@@ -257,12 +257,14 @@ test "any kind of step may end in the millionth frame, but no later, whatever th
   (way, frames) =
     each(("walk", 208), ("bend", 327), ("door", 208), ("lift", 104), ("turnstile", 298))
 
-  // At a pixel a frame, the walks take a million frames, less the start's x.
-  walks = [1, -1, 1, -1, 1, 0].map(side => "walk {side * 100_000} 0").join("\n")
+  // At a pixel a frame, a million frames from the top left corner to the middle.
+  turns = [(1, -1), (-1, -1), (-1, 1), (1, 1), (1, 0), (0, 0)]
+  walks = turns.map(((x, y)) => "walk {x * 100_000} {y * 100_000}").join("\n")
   steps = "{walks}\nwait 100000\n{way} 0 208\nwait 100000\nfps 100"
-  expect layout_of("start {frames + 1} 0\n{steps}").track.points.size == 1_000_000
-  expect mistake_in("start {frames} 0\n{steps}\nwalk 0 209") == "9: {too_long}"
-  expect mistake_in("start {frames + 1} 0\n{steps}\nwalk 0 209") == "12: {too_long}"
+  longest = "start {frames - 99_999} -100000\n{steps}"
+  expect layout_of(longest).track.points.size == 1_000_000
+  expect mistake_in("{longest}\nwalk 0 209") == "12: {too_long}"
+  expect mistake_in("start {frames - 100_000} -100000\n{steps}\nwalk 0 209") == "9: {too_long}"
 }
 
 test "the longest step of each kind is refused" {
