@@ -1,25 +1,22 @@
 # Notes
 
 ## Open questions about the spec
-- **Which pauses are "permitted"?** The spec doesn't say. Here the artist permits them: a `wait`
-  line in the route names a spot and the longest pause there. The traveler pauses nowhere else.
-- **How does she draw the route?** Here she writes it as a text file, with a line for each step.
-- **How hard must the pauses be tried?** Here every combination counts, so a loop is only given up
-  when none can work. On a route that's knotted enough, that can take a very long time. The
-  alternative is a time limit, after which the loop is lengthened though some pauses might do.
+None.
 
 ## Rules that must always hold
 1. The picture repeats exactly after a whole number of frames.
 2. Every copy makes the identical journey, from the start to the end, and skips none of it.
 3. No two copies overlap in any frame.
-4. The traveler pauses only where I allowed it, and for no longer than I allowed.
+4. The traveler pauses only where a `wait` line permits it, and for no longer than that line says.
 5. My loop is lengthened only if no permitted pauses would do, and by as few frames as possible.
+   The search has no time limit, and never settles for a longer loop.
 6. Every door is open, every lift is there and every turnstile turns for each passing copy.
 7. No copy ever overlaps a door's post, however fast it goes.
 8. A journey of more than 1,000,000 frames before any pauses is refused promptly and in little
    memory, however long it would be.
 
 ## Other rules that a user would notice
+- The route is a text file, with a line for each step. It's read whole before any step is laid out.
 - Copies that just touch don't overlap. Only whole frames are shown and checked, so a traveler that
   moves more than its own size in a frame may hop over another.
 - The pauses aren't always the fewest possible. If none are needed there are none. The search

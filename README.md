@@ -58,7 +58,7 @@ Positions are whole pixels, with y running down the page. The picture is sized t
 
 The route may cross itself anywhere but through a lift, a turnstile or a door's post. The traveler
 may touch a post, and may use the doorway again. The steps just before and after a door have to clear
-its posts too, so a door's step needs 1.52 travelers of road if a right angle joins it.
+its posts too, so a door's step has to be 1.52 travelers long if one meets it at a right angle.
 
 A journey may have 1,000,000 frames at most before any pauses, counting the start as one. Pauses may
 take it past that. A longer one is refused at the first step that takes it over, even with `--frame`.
