@@ -7,13 +7,17 @@ None.
 1. The picture repeats exactly after a whole number of frames.
 2. Every copy makes the identical journey, from the start to the end, and skips none of it.
 3. No two copies overlap in any frame.
-4. The traveler pauses only where a `wait` line permits it, and for no longer than that line says.
-5. My loop is lengthened only if no permitted pauses would do, and by as few frames as possible.
-   The search has no time limit, and never settles for a longer loop.
+4. The traveler pauses only at my `wait` lines and at the automatic waits, and for no longer than
+   each one's limit. Where the automatic ones go depends on the route alone, never on the loop.
+5. My loop is lengthened only if no permitted pauses would do, of both kinds together, and by as few
+   frames as possible. The search has no time limit, and never settles for a longer loop.
 6. Every door is open, every lift is there and every turnstile turns for each passing copy.
 7. No copy ever overlaps a door's post, however fast it goes.
 8. A journey of more than 1,000,000 frames before any pauses is refused promptly and in little
    memory, however long it would be.
+9. If my own waits alone can give the loop, no automatic pause is taken.
+10. Adding `autowait` to a route that had none never lengthens its loop. Unless it shortens it, the
+    picture and the report are exactly as before, apart from line numbers.
 
 ## Other rules that a user would notice
 - The route is a text file, with a line for each step. It's read whole before any step is laid out.
@@ -22,6 +26,12 @@ None.
 - The pauses aren't always the fewest possible. If none are needed there are none. The search
   picks which copy goes first at each crossing, and a pause is taken at the latest wait that will do
   for that order.
+- When automatic pauses are needed, the search treats my waits and the automatic ones alike. So it
+  may pass one of mine by, and pause at a later automatic one.
+- An automatic wait keeps out of every machine's reach, on any pass. A door's reach is the distance
+  from which it opens, which is 1.2 travelers from its middle, or more for a fast traveler. A lift's
+  or a turnstile's runs from the first spot to the last that's less than 1.25 travelers from the
+  shaft, or 1.6 from the hub.
 - A pause is always shorter than the loop, or the next copy would walk into it.
 - Each step is rounded to a whole number of frames, at least one, so its speed may be a little off.
 - A lift eases in and out at twice walking speed on average, and goes back just as fast. A turnstile
@@ -43,5 +53,5 @@ None.
 - Copies appear and vanish under a roof at each end, where they still mustn't overlap.
 - A copy's color shows how far along the route it is, and it shuts its eyes while it pauses.
 - A setting may be on any line, but only once. One spot can't have two waits.
-- Settings and waits run from 1 to 100,000, and the whole route stays within 100,000 pixels of 0 0
-  on each axis. That keeps the arithmetic exact.
+- Settings and waits run from 1 to 100,000, and `autowait` from 0. The whole route stays within
+  100,000 pixels of 0 0 on each axis. That keeps the arithmetic exact.
