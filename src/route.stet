@@ -23,7 +23,23 @@ pub table Way | pace: F64 {
 
 pub type Action = go(Way, Point) | wait(Amount)
 pub data Step { line: Int, action: Action }
-pub data Route { settings: Settings, start: Point, start_line: Int, steps: List<Step> }
+
+// Permits automatic pauses of up to `longest` frames on the steps below it, until the next one.
+pub data Autowait { line: Int, longest: Size }
+
+pub data Route {
+  settings: Settings,
+  start: Point,
+  start_line: Int,
+  steps: List<Step>,
+  autowaits: List<Autowait>,  // In the order of their lines.
+}
+
+// Returns the limit on an automatic pause that covers a step's line. It's 0 if they're off there.
+pub fn Route.autowait_at(self, line: Int) -> Size {
+  above = @autowaits.partition_point(autowait => autowait.line < line)
+  if above == 0 { 0 } else { @autowaits[above - 1].longest }
+}
 
 // Something wrong in a route file. `line` is none if no one line is at fault.
 pub data Mistake { line: Int?, message: Text }
@@ -34,13 +50,15 @@ data Line { number: Int, word: Str, values: List<Str> }
 
 fn Line.mistake(self, message: Str) -> Mistake { Mistake { line: @number, message } }
 
-fn Line.amount(self) -> Amount {
-  if @values is [value] and value.to_int() is some(number) and Amount.of(number) is some(amount) {
-    return amount
+fn Line.whole_number(self, least: Size) -> Size {
+  if @values is [value] and value.to_int() is some(number) and least <= number <= max_setting {
+    return number
   }
 
-  fail @mistake("{@word} takes one whole number, from 1 to {max_setting}")
+  fail @mistake("{@word} takes one whole number, from {least} to {max_setting}")
 }
+
+fn Line.amount(self) -> Amount { @whole_number(least: 1) }
 
 fn Line.point(self) -> Point {
   if @values is [across, down]
@@ -73,7 +91,7 @@ pub fn parse(text: Str) -> Route {
   var settings = Settings {}
   var given = List<Setting>()
   var start: (Point, Int)? = none
-  var steps = List<Step>()
+  var steps = List<Step>(), autowaits = List<Autowait>()
   for index, content in text.trim_prefix("\u{feff}").lines() {
     words = content.cut('#').0.words().list()
     word = words.first() else continue
@@ -83,6 +101,8 @@ pub fn parse(text: Str) -> Route {
       if given.has(setting) { fail line.mistake("{word} is set twice") }
       given.push(setting)
       settings.set(setting, line.amount())
+    } else if word == "autowait" {
+      autowaits.push(Autowait { line: line.number, longest: line.whole_number(least: 0) })
     } else if word == "start" {
       if start is not none { fail line.mistake("a route has only one start") }
       start = (line.point(), line.number)
@@ -93,7 +113,7 @@ pub fn parse(text: Str) -> Route {
   }
 
   if start is some((point, start_line)) and steps.any(step => step.action is :go(_, _)) {
-    return Route { settings, start: point, start_line, steps }
+    return Route { settings, start: point, start_line, steps, autowaits }
   }
 
   fail Mistake { line: none, message: "a route needs a start and somewhere to go" }

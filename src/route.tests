@@ -22,7 +22,7 @@ test "names the line of a mistake" {
 }
 
 test "refuses a route that goes nowhere" {
-  expect mistake_in(each("", "start 0 0", "start 0 0\nwait 5"))
+  expect mistake_in(each("", "start 0 0", "start 0 0\nwait 5", "start 0 0\nautowait 5"))
     == "0: a route needs a start and somewhere to go"
 }
 
@@ -35,4 +35,31 @@ test "refuses a point that's off the page or isn't two whole numbers" {
   values = each("1", "1 2 3", "1 y", "100001 0", "0 -100001")
   expect mistake_in("start {values}")
     == "1: start takes X and Y, as whole numbers from -100000 to 100000"
+}
+
+test "an autowait covers the steps below it, until the next one" {
+  route = parse("""
+    start 0 0
+    walk 1 0
+    autowait 100000
+    walk 2 0
+    walk 3 0
+    autowait 5
+    autowait 7
+    walk 4 0
+    autowait 0
+    walk 5 0
+    autowait 9
+    """)
+
+  expect route.steps.map(step => route.autowait_at(step.line)) == [0, 100_000, 100_000, 7, 0]
+}
+
+test "an autowait may come before the start" {
+  expect parse("autowait 3\nstart 0 0\nwalk 1 0").autowait_at(3) == 3
+}
+
+test "refuses an autowait that's out of range or isn't one whole number" {
+  value = each("", "-1", "100001", "2.5", "1 2", "on", "99999999999999999999")
+  expect mistake_in("autowait {value}") == "1: autowait takes one whole number, from 0 to 100000"
 }
