@@ -32,6 +32,18 @@ pub fn Point.is_within(self, distance: Length, other: Point) -> Bool {
   across * across + down * down < distance * distance
 }
 
+// Its radius is in quarters of a unit, so that one of 1.25 travelers is exact.
+pub data Circle { center: Point, quarters: Size } where quarters >= 1
+
+// A point on the rim is outside.
+pub type Side = inside | outside
+
+pub fn Circle.side_of(self, point: Point) -> Side {
+  across = point.x - @center.x
+  down = point.y - @center.y
+  if 16 * (across * across + down * down) < @quarters * @quarters { :inside } else { :outside }
+}
+
 // A straight line, which may be a single point.
 pub data Segment { from: Vec2<F64>, to: Vec2<F64> }
 
