@@ -1,6 +1,7 @@
 // Finds where a route's automatic waits go: just short of each place where it comes back to itself.
+import ./door { Door }
 import ./geometry { Circle, Length }
-import ./track { Track }
+import ./track { Track, Wait }
 import ./trail { Trail }
 
 // Whether the journey comes within 1.25 travelers of a place, goes at least 2 away, and comes back.
@@ -26,4 +27,31 @@ fn mark_crossings(track: Track) -> List<Bool> {
   }
 
   marks
+}
+
+fn is_in_reach(track: Track, doors: [Door], place: Size) -> Bool {
+  track.holds.any(hold => hold.first <= place <= hold.last)
+    or doors.any(door => track.points[place].is_within(door.reach, door.center))
+}
+
+// Returns the waits to add to the track's own. `limits` has the limit that covers each place's
+// step.
+pub fn find_waits(track: Track, doors: [Door], limits: [Size]) -> List<Wait> {
+  require limits.size == track.points.size
+
+  if limits.all(limit => limit == 0) { return [] }
+  var waits = List<Wait>()
+  var last_free: Size? = none  // Only if no crossing has led back to it yet.
+  for place, is_crossing in mark_crossings(track) {
+    if is_crossing {
+      free = last_free.take() else continue
+      if not track.waits.any(own => own.place == free) {
+        waits.push(Wait { place: free, longest: limits[free] })
+      }
+    } else if place > 0 and limits[place] > 0 and not is_in_reach(track, doors, place) {
+      last_free = place  // It's never the start, which belongs to no step.
+    }
+  }
+
+  waits
 }

@@ -1,5 +1,6 @@
 import random
 import ./geometry { Point }
+import ./helpers
 import ./layout
 import ./route
 
@@ -69,4 +70,100 @@ test "a corner or a wide turn is no crossing, but a road that doubles back is" {
   expect crossing_count("walk 200 0\nwalk 200 200") == 0
   expect crossing_count("walk 200 0\nbend 200 30\nwalk 0 30") == 0
   expect crossing_count("walk 200 0\nwalk 0 0") == 2 * 39
+}
+
+// Each automatic wait's position in pixels, and its limit.
+fn waits_in(text: Str) -> List<(Int, Int, Int)> {
+  laid_out = layout.lay_out(route.parse(text))
+  laid_out.automatic_waits.map(wait => {
+    point = laid_out.track.points[wait.place]
+    (point.x / 10, point.y / 10, Int(wait.longest))
+  })
+}
+
+// From 0 0, these steps come round to cross the first at 100 0.
+const round = "walk 200 0\nwalk 200 100\nwalk 100 100"
+const over = "walk 100 -100"
+
+test "a wait goes just short of a crossing on each pass, with the limit of its own step" {
+  expect waits_in("autowait 30\nstart 0 0\n{round}\n{over}") == [(68, 0, 30), (100, 32, 30)]
+  expect waits_in("start 0 0\nautowait 3\n{round}\nautowait 7\n{over}")
+    == [(68, 0, 3), (100, 32, 7)]
+}
+
+test "a route that isn't covered, or that never comes back, has none" {
+  expect waits_in("start 0 0\n{round}\n{over}\nautowait 9") == []
+  expect waits_in("autowait 9\nautowait 0\nstart 0 0\n{round}\n{over}") == []
+  expect waits_in("autowait 9\nstart 0 0\n{round}") == []
+}
+
+test "a wait goes back to the last step that's covered, and runs that lead there share it" {
+  expect waits_in("start 0 0\nautowait 9\nwalk 20 0\nautowait 0\n{round}\n{over}") == [(20, 0, 9)]
+}
+
+test "the start is never free" {
+  expect waits_in("autowait 9\nstart 68 0\n{round}\n{over}") == [(100, 32, 9)]
+  expect waits_in("autowait 9\nstart 64 0\n{round}\n{over}") == [(68, 0, 9), (100, 32, 9)]
+}
+
+test "a wait of her own takes the place of an automatic one, but only on the same spot" {
+  before = "autowait 30\nstart 0 0\n{round}"
+  expect waits_in("{before}\nwalk 100 32\nwait 8\n{over}") == [(68, 0, 30)]
+  expect waits_in("{before}\nwalk 100 {each(28, 36)}\nwait 8\n{over}")
+    == [(68, 0, 30), (100, 32, 30)]
+}
+
+test "a wait keeps out of each machine's reach" {
+  before = "autowait 9\nstart 0 0\nwalk 200 0\nwalk 200 140\nwalk 100 140"
+  expect waits_in("{before}\nwalk 100 100\ndoor 100 -20\n{over}")[1] == (100, 72, 9)
+  expect waits_in("{before}\nlift 100 44\n{over}")[1] == (132, 140, 9)
+  expect waits_in("{before}\nwalk 100 100\nturnstile 100 20\n{over}")[1] == (100, 94, 9)
+}
+
+// A slow model, from the ticket's words. It reads the autowait lines from the route's own text.
+fn model_waits(text: Str, laid_out: layout.Layout) -> List<Wait> {
+  track = laid_out.track
+  var covering = List<Size>(), limit: Size = 0
+  for line in text.lines() {
+    if line.strip_prefix("autowait ") is some(number) { limit = number.to_int() else panic("no N") }
+    covering.push(limit)
+  }
+
+  limits = laid_out.point_lines.map(line => covering[line - 1])
+  crossing = List.filled_by(track.points.size, place => model_is_on_crossing(track, place))
+  free = List.filled_by(track.points.size, place => {
+    here = track.points[place].vector()
+    place != 0
+      and not crossing[place]
+      and laid_out.doors.all(door => (here - door.center.vector()).length() >= F64(door.reach))
+      and laid_out.lifts.all(lift => place < lift.hold.first or place > lift.hold.last)
+      and laid_out.turnstiles.all(stile => place < stile.hold.first or place > stile.hold.last)
+      and limits[place] > 0
+  })
+
+  var waits = List<Wait>()
+  for run in 1..track.points.size {
+    if crossing[run - 1] or not crossing[run] { continue }
+    place = free[..run].find_last_where(is_free => is_free) else continue
+    if track.waits.all(own => own.place != place) {
+      waits.push_unique(Wait { place, longest: limits[place] })
+    }
+  }
+
+  waits
+}
+
+test "the waits are those of a slow model" {
+  var waits = 0, with_machines = 0
+  for seed in 0..1500 {
+    text = helpers.scribble(u64(seed))
+    laid_out = layout.lay_out(route.parse(text)) catch _ { continue }
+    expect (text, laid_out.automatic_waits) == (text, model_waits(text, laid_out))
+    waits += laid_out.automatic_waits.size
+    if laid_out.doors.size + laid_out.track.holds.size > 0 {
+      with_machines += laid_out.automatic_waits.size
+    }
+  }
+
+  expect waits > 1500 and with_machines > 300
 }

@@ -1,6 +1,7 @@
 // Follows a route's steps, and works out the traveler's place for each frame.
 import math { pi }
 import vectors { Vec2, vec2 }
+import ./autowait
 import ./door { Door }
 import ./geometry { Length, Point, Segment, angle_of, units_per_pixel }
 import ./lift { Lift }
@@ -17,6 +18,7 @@ pub data Layout {
   doors: List<Door> = [],
   lifts: List<Lift> = [],
   turnstiles: List<Turnstile> = [],
+  automatic_waits: List<Wait> = [],  // These aren't in the track, which has only the `wait` lines.
 }
 
 // The planner knows of every lift and turnstile, and so leaves time for it.
@@ -291,5 +293,7 @@ pub fn lay_out(route: Route) -> Layout {
     }
   }
 
+  limits = layout.point_lines.map(line => route.autowait_at(line))
+  layout.automatic_waits = autowait.find_waits(layout.track, layout.doors, limits)
   layout
 }
