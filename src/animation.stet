@@ -1,6 +1,6 @@
 // A journey folded into a loop. A new copy sets out in frame 0 of every loop, and always has.
 import ./geometry { Point }
-import ./track { Hold, Track, arrival_at, busy_frames, is_at, is_journey }
+import ./track { Hold, Track, Wait, arrival_at, busy_frames, is_at, is_journey }
 import ./trail { Trail }
 
 pub type LoopFrames = Size where it >= 1
@@ -24,11 +24,18 @@ pub spec fn is_clear(track: Track, journey: [Size], loop_frames: LoopFrames) -> 
   }
 }
 
+// It's an animation of this track, with or without the automatic waits.
+pub spec fn Animation.is_of(self, own: Track, automatic: [Wait]) -> Bool {
+  @track == own or (automatic.size > 0 and @track.adds_waits(own, automatic))
+}
+
 // No animation of this track works in a shorter loop, from the one that was asked for, whatever its
-// pauses.
-pub spec fn Animation.is_shortest_from(self, asked: Int) -> Bool {
-  @loop_frames >= asked and every other: Animation {
-    if other.track == @track and other.loop_frames >= asked { @loop_frames <= other.loop_frames }
+// pauses. And it has no automatic waits if the track's own can give its loop.
+pub spec fn Animation.is_best_for(self, own: Track, automatic: [Wait], asked: Int) -> Bool {
+  @is_of(own, automatic) and @loop_frames >= asked and every other: Animation {
+    (if other.is_of(own, automatic) and other.loop_frames >= asked {
+      @loop_frames <= other.loop_frames
+    }) and if other.track == own and other.loop_frames == @loop_frames { @track == own }
   }
 }
 

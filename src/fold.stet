@@ -3,7 +3,7 @@
 import ./animation { Animation, LoopFrames, is_clear, keeps_the_rules }
 import ./crossings { Crossing, find_crossings, has_every_overlap, passes_all, passing_is_enough }
 import ./search { Choice, Limit, find_pauses, fits, keeps_all }
-import ./track { Hold, Track, busy_frames, is_journey }
+import ./track { Hold, Track, Wait, busy_frames, is_journey }
 
 // The pauses inside a machine have to fit in the part of the loop that it has to spare. There's no
 // other way, so both sides of the choice are the same.
@@ -71,24 +71,42 @@ fn pauses_for(track: Track, crossings: [Crossing], loop_frames: LoopFrames) -> L
   found
 }
 
+fn animate(track: Track, crossings: [Crossing], loop_frames: LoopFrames) -> Animation? {
+  proved require every crossing in crossings { crossing.is_on(track) }
+  proved require has_every_overlap(track, crossings)
+  claim if result is some(made) { made.track == track and made.loop_frames == loop_frames }
+  claim every working: Animation {
+    if working.track == track and working.loop_frames == loop_frames { result is not none }
+  }
+
+  pauses = try pauses_for(track, crossings, loop_frames)
+  checked = Animation.of(track, loop_frames, pauses)
+
+  // The search's pauses always pass the check, so no route reaches this panic.
+  prove checked is not none
+  checked else panic("the search found bad pauses")
+}
+
+// The animation's track only has the automatic waits if its own can't give that loop.
 // This always ends, since a long enough loop has only one copy on the route at a time.
-pub fn fold(track: Track, asked: LoopFrames) -> Animation {
-  claim result.track == track and result.is_shortest_from(asked)
+pub fn fold(track: Track, asked: LoopFrames, automatic: [Wait] = []) -> Animation {
+  claim result.is_best_for(track, automatic, asked)
 
   crossings = find_crossings(track)
+  helped = track.with_waits(automatic)
+  helped_crossings = if automatic.is_empty() { [] } else { find_crossings(helped) }
   var loop_frames = asked
   loop {
     // Every loop that has been given up is one in which nothing works.
     invariant every other: Animation {
-      if other.track == track and other.loop_frames >= asked { loop_frames <= other.loop_frames }
+      if other.is_of(track, automatic) and other.loop_frames >= asked {
+        loop_frames <= other.loop_frames
+      }
     }
 
-    if pauses_for(track, crossings, loop_frames) is some(pauses) {
-      checked = Animation.of(track, loop_frames, pauses)
-
-      // The search's pauses always pass the check, so no route reaches this panic.
-      prove checked is not none
-      return checked else panic("the search found bad pauses")
+    if animate(track, crossings, loop_frames) is some(unhelped) { return unhelped }
+    if not automatic.is_empty() and animate(helped, helped_crossings, loop_frames) is some(made) {
+      return made
     }
 
     loop_frames += 1

@@ -51,7 +51,7 @@ fn run(options: Options) {
 
   text = bytes.utf8() else fail Mistake { line: none, message: "the route isn't UTF-8" }
   laid_out = layout.lay_out(route.parse(text))
-  animation = fold.fold(laid_out.track, laid_out.settings.loop_frames)
+  animation = fold.fold(laid_out.track, laid_out.settings.loop_frames, laid_out.automatic_waits)
   reel = if options.frame is some(frame) {
     Reel.still(frame)
   } else {

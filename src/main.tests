@@ -139,6 +139,78 @@ test "a journey that's too long is refused at the first step that takes it over"
   })
 }
 
+// Returns the report from its pauses on, and the position of each wait's mark. A still has the same
+// marks as the loop.
+fn pauses_and_marks(text: Str) -> (Text, List<(F64, F64)>) {
+  saved = run_command("- -o out.svg", input: text)
+  expect saved.exit_code == 0 and saved.stdout == ""
+  marks = marks_in(read_file("out.svg") else panic("nothing was saved"))
+  expect marks_in(run_command("- --frame 20", input: text).stdout) == marks
+  (saved.stderr.cut_text("Pauses:\n").1 else "", marks)
+}
+
+fn marks_in(svg: Str) -> List<(F64, F64)> {
+  player.play(svg).sprites_of("wait").map(mark => {
+    center = mark.frames[0][0].center()
+    (center.x, center.y)
+  })
+}
+
+const corner = "start 0 0\nwalk 200 0\nwalk 200 100\n"
+
+test "an automatic pause is reported, and only a wait that's used is marked" with scenarios {
+  with_tool(() => {
+    expect pauses_and_marks("autowait 30\n{no_waits}")
+      == ("  line 6, near 100 32: 9 frames\n", [(100.0, 32.0)])
+    expect pauses_and_marks("{corner}autowait 9\nwalk 100 100\nautowait 0\nwalk 100 -100\n")
+      == ("  line 5, near 100 100: 9 frames\n", [(100.0, 100.0)])
+  })
+}
+
+test "her own waits come first, and automatic ones make up what they lack" with scenarios {
+  with_tool(() => {
+    expect pauses_and_marks("autowait 30\n{crossroads}")
+      == ("  line 5: 9 frames\n", [(200.0, 100.0)])
+    expect pauses_and_marks("autowait 4\n{corner}wait 2\nwalk 100 100\nwalk 100 -100\nsize 16\n")
+      == ("  line 5: 2 frames\n  line 7, near 100 20: 4 frames\n", [(200.0, 100.0), (100.0, 20.0)])
+  })
+}
+
+test "her own wait is marked even if only an automatic one is used" with scenarios {
+  with_tool(() => {
+    expect pauses_and_marks("autowait 30\n{no_waits}wait 5\n")
+      == ("  line 6, near 100 32: 9 frames\n", [(100.0, 32.0), (100.0, -100.0)])
+  })
+}
+
+test "an automatic pause is taken short of a door or a lift" with scenarios {
+  with_tool(() => {
+    expect pauses_and_marks("autowait 12\n{corner}walk 100 100\ndoor 100 -20\nwalk 100 -100\n")
+      == ("  line 6, near 100 72: 9 frames\n", [(100.0, 72.0)])
+
+    ride = "walk 200 140\nwalk 100 140\nlift 100 44\nwalk 100 -100\n"
+    expect pauses_and_marks("autowait 20\nstart 0 0\nwalk 200 0\n{ride}")
+      == ("  line 5, near 132 140: 1 frame\n", [(132.0, 140.0)])
+  })
+}
+
+test "her own wait keeps its limit on an automatic one's spot" with scenarios {
+  with_tool(() => {
+    text = "autowait 30\n{corner}walk 100 100\nwalk 100 32\nwait 8\nwalk 100 -100\n"
+    expect run_command("-", input: text).stderr
+      .starts_with("Loop: 55 frames (2.20 s), since no permitted pauses work in 50 to 54 frames\n")
+  })
+}
+
+test "a bad autowait is refused" with scenarios {
+  with_tool(
+    () => check_refused(
+      "start 0 0\nautowait -1\nwalk 200 0\n",
+      "line 2: autowait takes one whole number, from 0 to 100000",
+    )
+  )
+}
+
 type Offset = Int where -150 <= it <= 150
 type Pause = Int where 1 <= it <= 40
 type Move = go(route.Way, Offset, Offset) | wait(Pause)
@@ -154,7 +226,7 @@ table Extreme | setting: Str {
 }
 
 fn check_still(laid_out: layout.Layout) {
-  animation = fold.fold(laid_out.track, laid_out.settings.loop_frames)
+  animation = fold.fold(laid_out.track, laid_out.settings.loop_frames, laid_out.automatic_waits)
   svg = picture.draw(laid_out, animation, Reel.still(3))
   expect svg.ends_with("</svg>\n") and not svg.contains("NaN") and not svg.contains("inf")
   expect report.describe(laid_out, animation).starts_with("Loop: ")

@@ -204,13 +204,16 @@ fn page(track: Track, drawing: Str) -> Text {
 
 pub fn draw(layout: Layout, animation: Animation, reel: Reel) -> Text {
   // What's drawn is this layout's shortest loop, and either all of it or a still.
-  proved require animation.track == layout.track and layout.holds_its_machines()
-  proved require animation.is_shortest_from(layout.settings.loop_frames)
+  proved require layout.holds_its_machines()
+  proved require animation.is_best_for(
+    layout.track, layout.automatic_waits, layout.settings.loop_frames,
+  )
   proved require reel.is_still() or reel.is_loop(animation.loop_frames, layout.settings.fps)
 
   track = animation.track
   var drawing = road(track)
-  for wait in track.waits {
+  for index, wait in track.waits {
+    if animation.pauses[index] == 0 and layout.automatic_waits.has(wait) { continue }
     drawing += named("wait", placed(track, track.points[wait.place], wait_mark))
   }
 

@@ -1,6 +1,6 @@
 // Tells the artist what became of her loop, and why.
 import ./animation { Animation }
-import ./geometry { units_per_pixel }
+import ./geometry { Point, units_per_pixel }
 import ./layout { Layout }
 import ./trail { Trail }
 
@@ -8,6 +8,10 @@ fn frames(count: Int) -> Text { count.with_noun("frame", "frames") }
 
 fn duration(count: Int, fps: Int) -> Text {
   "{frames(count)} ({(F64(count) / F64(fps)).to_fixed(2)} s)"
+}
+
+fn near(point: Point) -> Text {
+  "near {point.x / units_per_pixel} {point.y / units_per_pixel}"
 }
 
 // What would go wrong in the loop that she asked for, if the traveler never paused.
@@ -22,8 +26,7 @@ fn troubles(layout: Layout) -> List<Text> {
       (line, met) = (layout.point_lines[older], layout.point_lines[older - laps * asked])
       if not seen.has((line, met)) {
         seen.add((line, met))
-        near = "{point.x / units_per_pixel} {point.y / units_per_pixel}"
-        found.push("line {line} would meet line {met}, near {near}")
+        found.push("line {line} would meet line {met}, {near(point)}")
       }
 
       // Any other copies on that line would add nothing.
@@ -46,9 +49,15 @@ fn troubles(layout: Layout) -> List<Text> {
 fn pauses(layout: Layout, animation: Animation) -> List<Text> {
   var found = List<Text>()
   for index, pause in animation.pauses {
-    if pause > 0 {
-      found.push("line {layout.wait_lines[index]}: {frames(pause)}")
+    if pause == 0 { continue }
+    wait = animation.track.waits[index]
+    source = if layout.track.waits.find(wait) is some(own) {
+      "line {layout.wait_lines[own]}"
+    } else {
+      "line {layout.point_lines[wait.place]}, {near(layout.track.points[wait.place])}"
     }
+
+    found.push("{source}: {frames(pause)}")
   }
 
   found

@@ -25,6 +25,13 @@ pub data Track { diameter: Length, points: Points, waits: Waits, holds: List<Hol
   where every wait in waits { wait.place < points.size }
     and every hold in holds { hold.last < points.size }
 
+// Returns the track with more waits, which have to be at places that have none.
+pub fn Track.with_waits(self, more: [Wait]) -> Track {
+  claim result.adds_waits(self, more)
+
+  Track { ..self, waits: (@waits + more).sorted_by(wait => wait.place) }
+}
+
 // Whether travelers at these two places would overlap.
 pub fn Track.overlaps(self, place: Size, other: Size) -> Bool {
   spec across = @points[place].x - @points[other].x
@@ -75,6 +82,16 @@ pub fn Track.journey(self, pauses: [Size]) -> List<Size> {
 }
 
 // The terms that claims use.
+
+// It's the other track, with just these waits added.
+pub spec fn Track.adds_waits(self, other: Track, more: [Wait]) -> Bool {
+  @diameter == other.diameter
+    and @points == other.points
+    and @holds == other.holds
+    and every wait: Wait {
+      @waits.has(wait) == (other.waits.has(wait) or more.has(wait))
+    }
+}
 
 pub spec fn stage_of(track: Track, place: Int) -> Int {
   claim 0 <= result <= track.waits.size
