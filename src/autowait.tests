@@ -1,5 +1,5 @@
 import random
-import ./geometry { Point }
+import ./geometry { Length, Point }
 import ./helpers
 import ./layout
 import ./route

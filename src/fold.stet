@@ -94,7 +94,7 @@ pub fn fold(track: Track, asked: LoopFrames, automatic: [Wait] = []) -> Animatio
 
   crossings = find_crossings(track)
   helped = track.with_waits(automatic)
-  helped_crossings = if automatic.is_empty() { [] } else { find_crossings(helped) }
+  var helped_crossings = List<Crossing>()
   var loop_frames = asked
   loop {
     // Every loop that has been given up is one in which nothing works.
@@ -105,8 +105,10 @@ pub fn fold(track: Track, asked: LoopFrames, automatic: [Wait] = []) -> Animatio
     }
 
     if animate(track, crossings, loop_frames) is some(unhelped) { return unhelped }
-    if not automatic.is_empty() and animate(helped, helped_crossings, loop_frames) is some(made) {
-      return made
+    if not automatic.is_empty() {
+      // These take seconds to find on a very long route, so that's left until they're needed.
+      if loop_frames == asked { helped_crossings = find_crossings(helped) }
+      if animate(helped, helped_crossings, loop_frames) is some(made) { return made }
     }
 
     loop_frames += 1

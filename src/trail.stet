@@ -1,6 +1,6 @@
 // A run of points in which each is close to the last. So if two are far apart, their neighbors are
 // too, and a search for overlaps can skip them.
-import ./geometry { Circle, Length, Point, Side }
+import ./geometry { Length, Point }
 
 // `stride` is the most that either coordinate changes in one step.
 pub type Trail { pub readonly points: List<Point>, stride: Size }
@@ -90,28 +90,6 @@ pub fn Trail.laps_to_overlap(
   none
 }
 
-// Returns how many steps a traveler can take, and be sure to stay on its side of a circle.
-fn Trail.steps_on_side(self, circle: Circle, from: Size) -> Size {
-  across = (@points[from].x - circle.center.x).abs()
-  down = (@points[from].y - circle.center.y).abs()
-  margin = (16 * (across * across + down * down) - circle.quarters * circle.quarters).abs()
-
-  // The second term allows for the squared distance growing faster on the way out.
-  room = margin / (32 * (across + down) + 8 * circle.quarters)
-  room / @stride
-}
-
-// Returns the first point, from this one on, that's on one side of a circle.
-pub fn Trail.first_on(self, side: Side, circle: Circle, from: Size) -> Size? {
-  var at = from
-  while at < @points.size {
-    if circle.side_of(@points[at]) == side { return at }
-    at += 1 + @steps_on_side(circle, at)
-  }
-
-  none
-}
-
 proof fn stays_near(trail: Trail, from: Int, to: Int, steps: Int) {
   require 0 <= from <= to < trail.points.size, to - from <= steps
   claim is_near(trail.points[from], trail.points[to], steps * trail.stride)
@@ -128,12 +106,4 @@ test "two travelers on a straight road can each cover about a quarter of the gap
   road = Trail.new(List.filled_by(101, k => Point { x: k * 10, y: 0 }))
   expect road.safe_steps(50, 0, 100) == 24
   expect road.safe_steps(50, 0, 5) == 0
-}
-
-test "finds the first point on each side of a circle, with the rim outside it" {
-  road = Trail.new(List.filled_by(1001, k => Point { x: k, y: 0 }))
-  circle = Circle { center: Point { x: 500, y: 30 }, quarters: 4 * 50 }
-  expect road.first_on(:inside, circle, 0) == 461
-  expect road.first_on(:outside, circle, 461) == 540
-  expect road.first_on(:inside, circle, 540) is none
 }

@@ -1,6 +1,6 @@
 #!/usr/bin/env python3
 # Plays the built program's SVGs frame by frame, from nothing but their XML, at their real size.
-import itertools, math, os, pathlib, subprocess
+import itertools, math, os, pathlib, resource, subprocess
 from xml.etree import ElementTree
 
 SVG = "{http://www.w3.org/2000/svg}"
@@ -88,3 +88,22 @@ assert play(commute.read_text(), frames=50, diameter=28, lifts=2) == 1536
 
 # Ten minutes and 256 crossings still fit in two seconds.
 assert play(weave(16), frames=50, diameter=24, lifts=0) > 14_000
+
+
+def with_autowait(route):
+    """Returns the route with one `autowait` in place of all its waits."""
+    return "\n".join(["autowait 30"] + [line for line in route.split("\n") if line != "wait 30"])
+
+
+def seconds_used():
+    usage = resource.getrusage(resource.RUSAGE_CHILDREN)
+    return usage.ru_utime + usage.ru_stime
+
+
+assert play(with_autowait(commute.read_text()), frames=50, diameter=28, lifts=2) == 1536
+assert play(with_autowait(weave(16)), frames=50, diameter=24, lifts=0) > 14_000
+
+# Two minutes and 64 crossings take under a second.
+before = seconds_used()
+assert play(with_autowait(weave(8)), frames=50, diameter=24, lifts=0) > 3_000
+assert seconds_used() - before < 1
