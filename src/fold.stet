@@ -2,11 +2,10 @@
 // copies apart.
 import ./animation { Animation, LoopFrames, is_clear, keeps_the_rules }
 import ./crossings { Crossing, find_crossings, has_every_overlap, passes_all, passing_is_enough }
-import ./search { Choice, Limit, find_pauses, fits, keeps_all }
+import ./search { Choice, Limit, find_pauses, fits, keeps_all, trim }
 import ./track { Hold, Track, Wait, busy_frames, is_journey }
 
-// The pauses inside a machine have to fit in the part of the loop that it has to spare. There's no
-// other way, so both sides of the choice are the same.
+// The pauses inside a machine have to fit in the part of the loop that it has to spare.
 fn choice_for(track: Track, hold: Hold, loop_frames: LoopFrames) -> Choice {
   claim every working: Animation {
     if working.track == track and working.loop_frames == loop_frames and track.holds.has(hold) {
@@ -19,11 +18,15 @@ fn choice_for(track: Track, hold: Hold, loop_frames: LoopFrames) -> Choice {
   }
 
   spare = loop_frames - hold.least_frames()
-  limit = Limit { from: track.stage(hold.first), to: track.stage(hold.last + 1), most: spare }
-  Choice { first: limit, second: limit }
+  Choice.only(Limit { from: track.stage(hold.first), to: track.stage(hold.last + 1), most: spare })
 }
 
-fn pauses_for(track: Track, crossings: [Crossing], loop_frames: LoopFrames) -> List<Size>? {
+fn pauses_for(
+  track: Track,
+  crossings: [Crossing],
+  loop_frames: LoopFrames,
+  should_trim: Bool,
+) -> List<Size>? {
   proved require every crossing in crossings { crossing.is_on(track) }
   proved require has_every_overlap(track, crossings)
   claim if result is some(found) { keeps_the_rules(track, loop_frames, found) }
@@ -61,7 +64,8 @@ fn pauses_for(track: Track, crossings: [Crossing], loop_frames: LoopFrames) -> L
     choices.append(crossing.choices(loop_frames, longest))
   }
 
-  found = try find_pauses(longest, choices)
+  var found = try find_pauses(longest, choices)
+  if should_trim { found = trim(longest, choices, found) }
   prove every journey: List<Size> {
     if is_journey(track, found, journey) { is_clear(track, journey, loop_frames) }
   } by {
@@ -71,7 +75,12 @@ fn pauses_for(track: Track, crossings: [Crossing], loop_frames: LoopFrames) -> L
   found
 }
 
-fn animate(track: Track, crossings: [Crossing], loop_frames: LoopFrames) -> Animation? {
+fn animate(
+  track: Track,
+  crossings: [Crossing],
+  loop_frames: LoopFrames,
+  should_trim: Bool,
+) -> Animation? {
   proved require every crossing in crossings { crossing.is_on(track) }
   proved require has_every_overlap(track, crossings)
   claim if result is some(made) { made.track == track and made.loop_frames == loop_frames }
@@ -79,7 +88,7 @@ fn animate(track: Track, crossings: [Crossing], loop_frames: LoopFrames) -> Anim
     if working.track == track and working.loop_frames == loop_frames { result is not none }
   }
 
-  pauses = try pauses_for(track, crossings, loop_frames)
+  pauses = try pauses_for(track, crossings, loop_frames, should_trim)
   checked = Animation.of(track, loop_frames, pauses)
 
   // The search's pauses always pass the check, so no route reaches this panic.
@@ -104,11 +113,17 @@ pub fn fold(track: Track, asked: LoopFrames, automatic: [Wait] = []) -> Animatio
       }
     }
 
-    if animate(track, crossings, loop_frames) is some(unhelped) { return unhelped }
+    // Her own waits aren't trimmed, so that a route keeps the picture that it's always had.
+    if animate(track, crossings, loop_frames, should_trim: false) is some(unhelped) {
+      return unhelped
+    }
+
     if not automatic.is_empty() {
       // These take seconds to find on a very long route, so that's left until they're needed.
       if loop_frames == asked { helped_crossings = find_crossings(helped) }
-      if animate(helped, helped_crossings, loop_frames) is some(made) { return made }
+      if animate(helped, helped_crossings, loop_frames, should_trim: true) is some(made) {
+        return made
+      }
     }
 
     loop_frames += 1

@@ -124,3 +124,61 @@ test "pauses only if it has to, and no frame of a pause could be dropped or take
     }
   }
 }
+
+// A tangle with some of its waits made automatic: the track with the rest, and those.
+fn split_waits(whole: Track, seed: Int) -> (Track, List<Wait>) {
+  own = whole.waits.filter(wait => (wait.place + seed) % 3 == 0)
+  (Track { ..whole, waits: own }, whole.waits.filter(wait => not own.has(wait)))
+}
+
+test "takes the first loop that both kinds of wait can give, and her own alone if they can" {
+  var helped = 0
+  for seed in 0..1500 {
+    whole = tangle(u64(seed))
+    (own, automatic) = split_waits(whole, seed)
+    asked = 1 + seed % 5
+    folded = fold(own, asked, automatic)
+    for shorter in asked..folded.loop_frames { expect not model_can_work(whole, shorter, []) }
+    if model_can_work(own, folded.loop_frames, []) {
+      before = fold(own, asked)
+      expect folded.track == own
+      expect (folded.loop_frames, folded.pauses) == (before.loop_frames, before.pauses)
+    } else {
+      expect folded.track == whole and model_works(whole, folded.loop_frames, folded.pauses)
+      helped += 1
+    }
+  }
+
+  expect helped > 100
+}
+
+// No frame of the pauses could be taken later, and no pauses that are no longer would do.
+fn check_nothing_to_spare(folded: Animation) {
+  track = folded.track
+  for early, pause in folded.pauses {
+    if pause == 0 { continue }
+    var shorter = copy folded.pauses
+    shorter[early] -= 1
+    waits = List.filled_by(shorter.size, k => Wait { ..track.waits[k], longest: shorter[k] })
+    expect fold(Track { ..track, waits }, folded.loop_frames).loop_frames > folded.loop_frames
+    for late in early + 1..track.waits.size {
+      var moved = copy shorter
+      moved[late] += 1
+      expect Animation.of(track, folded.loop_frames, moved) is none
+    }
+  }
+}
+
+test "no pause is needless when automatic ones are taken" {
+  // The search's first pauses for these could be cut, though not one at a time.
+  wasteful = [115, 4382, 8809, 12_077, 18_486, 19_225, 26_480, 33_408, 34_186, 38_481, 46_621]
+  var helped = 0
+  for seed in wasteful + List.filled_by(1000, seed => seed) {
+    (laid_out, folded) = helpers.fold_route(helpers.scribble(u64(seed))) catch _ { continue }
+    if folded.track == laid_out.track { continue }
+    check_nothing_to_spare(folded)
+    helped += 1
+  }
+
+  expect helped > 100
+}

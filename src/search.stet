@@ -11,6 +11,9 @@ pub data Limit { from: Size, to: Size, most: Int }
 // At least one of the two limits has to hold.
 pub data Choice { first: Limit, second: Limit }
 
+// There's no other way, so both sides of the choice are the same.
+pub fn Choice.only(limit: Limit) -> Choice { Choice { first: limit, second: limit } }
+
 pub spec fn Limit.is_kept(self, pauses: [Size]) -> Bool {
   delay(pauses, @to) - delay(pauses, @from) <= @most
 }
@@ -257,4 +260,34 @@ pub fn find_pauses(longest: [Size], choices: [Choice]) -> List<Size>? {
 
   var search = Search { choices, dead_ends: List.filled(choices.size, 0) }
   search.explore(Bounds.new(longest), List.filled_by(choices.size, index => index))
+}
+
+// The side of a choice that these pauses take.
+fn Choice.taken_by(self, pauses: [Size]) -> Limit {
+  if pauses[..@first.to].sum() - pauses[..@first.from].sum() <= @first.most {
+    @first
+  } else {
+    @second
+  }
+}
+
+// The side that needs less waiting at one choice may need much more at the next, so the first
+// pauses that are found can have some to spare. Returns pauses that can't be cut without
+// lengthening another.
+pub fn trim(longest: [Size], choices: [Choice], found: [Size]) -> List<Size> {
+  proved require fits(found, longest) and keeps_all(found, choices)
+  claim fits(result, longest) and keeps_all(result, choices)
+  claim every pauses: List<Size> {
+    if fits(pauses, result) and keeps_all(pauses, choices) { pauses == result }
+  }
+
+  var best = copy found
+  loop {
+    less_in_all = Choice.only(Limit { from: 0, to: best.size, most: best.sum() - 1 })
+    shorter = find_pauses(best, choices + [less_in_all]) else return best
+
+    // With the full limits again, so that each pause is as late as it can be for those sides.
+    sides = choices.map(choice => Choice.only(choice.taken_by(shorter)))
+    best = find_pauses(longest, sides) else panic("the shorter pauses take those sides")
+  }
 }

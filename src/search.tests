@@ -58,3 +58,9 @@ test "a hopeless knot at the end isn't tried for each of 2^40 ways through the r
   choices.extend([outside(80, 82, -1, 1), outside(80, 82, 4, 6), outside(80, 82, 9, 11)])
   expect find_pauses(List.filled(82, 5), choices) is none
 }
+
+test "trims pauses that can only be cut together, and takes what's left late" {
+  // The first wait's pause is 0 or at least 5, and all three add up to 2 or at least 9.
+  choices = [outside(0, 1, 0, 5), outside(0, 3, -1, 2), outside(0, 3, 2, 9)]
+  expect trim([9, 9, 9], choices, [5, 4, 0]) == [0, 0, 2]
+}
