@@ -78,7 +78,12 @@ pub fn Show.check_journey(self) {
   for step in @route.steps {
     match step.action {
       :wait(frames) => longest[reached] = frames
-      :go(_, to) => reached += spots[reached..].find(spot(in_pixels(to))) else panic("it's missed")
+      :go(_, to) => {
+        left = reached
+        reached += spots[reached..].find(spot(in_pixels(to))) else panic("it's missed")
+        covering = @route.autowaits.last_where(autowait => autowait.line < step.line)
+        for index in left + 1..=reached { longest[index] = covering?.longest else 0 }
+      }
     }
   }
 
@@ -86,6 +91,27 @@ pub fn Show.check_journey(self) {
   for index, stay in stays {
     expect 0 <= stay.size - unpaused[index].size <= longest[index]
   }
+}
+
+// The spots that should have a mark, in order: each `wait` line's, and any other where a copy
+// pauses.
+fn Show.spots_to_mark(self) -> List<Vec2<F64>> {
+  stays = @journey().chunks_by(spot)
+  spots = stays.map(stay => spot(stay[0]))
+  var own = List<Size>(), reached: Size = 0
+  for step in @route.steps {
+    match step.action {
+      :wait(_) => own.push(reached)
+      :go(_, to) => reached += spots[reached..].find(spot(in_pixels(to))) else panic("it's missed")
+    }
+  }
+
+  var marked = List<Vec2<F64>>()
+  for index, unpaused in @film.road.chunks_by(spot) {
+    if own.has(index) or stays[index].size > unpaused.size { marked.push(spots[index]) }
+  }
+
+  marked
 }
 
 // A straight step of the route, and the sprite that was drawn for it.
@@ -325,7 +351,7 @@ fn Show.check_posts(self) {
 }
 
 // Only a roof is painted over a copy, and one hides it as it appears and as it vanishes. Each wait
-// is marked, and nothing runs off the page.
+// is marked, unless it's automatic and unused, and nothing runs off the page.
 pub fn Show.check_scenery(self) {
   var layers = @film.sprites.map(sprite => sprite.class)
   layers.dedup()
@@ -337,15 +363,7 @@ pub fn Show.check_scenery(self) {
   expect first.frames[0][0].distance_to(journey[0]) < -@diameter() / 2
   expect last.frames[0][0].distance_to(journey[journey.size - 1]) < -@diameter() / 2
 
-  var waits = List<Vec2<F64>>(), here = @route.start
-  for step in @route.steps {
-    match step.action {
-      :go(_, to) => here = to
-      :wait(_) => waits.push(spot(in_pixels(here)))
-    }
-  }
-
-  expect @film.sprites_of("wait").map(mark => spot(mark.frames[0][0].center())) == waits
+  expect @film.sprites_of("wait").map(mark => spot(mark.frames[0][0].center())) == @spots_to_mark()
 
   (low, high) = (@film.page.corners[0], @film.page.corners[2])
   for sprite in @film.sprites {

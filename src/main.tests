@@ -2,6 +2,7 @@
 import random
 import server/scenarios { CommandResult, read_file, run_command, write_file }
 import ./audience
+import ./helpers
 import ./player
 
 const crossroads = "start 0 0\nwalk 200 0\nwalk 200 100\nwait 9\nwalk 100 100\nwalk 100 -100\n"
@@ -213,7 +214,7 @@ test "a bad autowait is refused" with scenarios {
 
 type Offset = Int where -150 <= it <= 150
 type Pause = Int where 1 <= it <= 40
-type Move = go(route.Way, Offset, Offset) | wait(Pause)
+type Move = go(route.Way, Offset, Offset) | wait(Pause) | autowait(Pause)
 type Moves = List<Move> where it.size <= 6
 
 table Extreme | setting: Str {
@@ -238,6 +239,7 @@ test "any route is drawn, or is refused with a message" (extreme: Extreme, moves
     text += match move {
       :go(way, x, y) => "{way.name} {x} {y}\n"
       :wait(frames) => "wait {frames}\n"
+      :autowait(frames) => "autowait {frames}\n"
     }
   }
 
@@ -306,6 +308,32 @@ test "many random routes are accepted, with each kind of machine" with scenarios
 
     expect accepted > 100
     expect ["door", "car", "turnstile", "wait"].all(class => (with_sprite.get(class) else 0) > 30)
+  })
+}
+
+fn loop_of(printed: CommandResult) -> Int {
+  printed.stderr.words().get(1)?.to_int() else panic("the report begins with the loop")
+}
+
+test "autowait shortens the loop, or changes nothing at all" with scenarios {
+  with_tool(() => {
+    var shortened = 0, unchanged = 0
+    for seed in 0..400 {
+      text = helpers.scribble(u64(seed))
+      printed = run_command("-", input: text)
+
+      // Comments keep the line numbers.
+      before = run_command("-", input: text.replace("autowait", "#"))
+      if printed == before {
+        if printed.stderr.contains("Pauses:") { unchanged += 1 }
+        continue
+      }
+
+      expect loop_of(printed) < loop_of(before) and checked_show(text) is not none
+      shortened += 1
+    }
+
+    expect shortened > 30 and unchanged > 10
   })
 }
 

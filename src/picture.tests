@@ -149,3 +149,10 @@ test "the example is drawn by all the rules" {
   expect show.film.frames == 50 and show.journey().size == 1536
   show.check_all()
 }
+
+test "the example keeps its loop with one autowait in place of all its waits" {
+  text = commute.utf8() else panic("the example is text")
+  show = show_of("autowait 30\n{text.replace("wait 30\n", "")}")
+  expect show.film.frames == 50 and show.film.sprites_of("wait").size == 4
+  show.check_all()
+}
