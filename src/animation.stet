@@ -59,6 +59,7 @@ pub spec fn keeps_the_rules(track: Track, loop_frames: LoopFrames, pauses: [Size
 // overlap in some frame.
 pub fn Animation.of(track: Track, loop_frames: LoopFrames, pauses: [Size]) -> Animation? {
   claim if result is some(made) { made.track == track and made.loop_frames == loop_frames }
+  claim if result is some(made) { made.pauses == pauses }
 
   // It refuses no plan that keeps the rules.
   claim if result is none { not keeps_the_rules(track, loop_frames, pauses) }

@@ -3,7 +3,7 @@
 import ./animation { Animation, LoopFrames, is_clear, keeps_the_rules }
 import ./crossings { Crossing, find_crossings, has_every_overlap, passes_all, passing_is_enough }
 import ./search { Choice, Limit, find_pauses, fits, keeps_all, trim }
-import ./track { Hold, Track, Wait, busy_frames, is_journey }
+import ./track { Hold, Track, Wait, busy_frames, is_journey, same_waits_are_equal }
 
 // The pauses inside a machine have to fit in the part of the loop that it has to spare.
 fn choice_for(track: Track, hold: Hold, loop_frames: LoopFrames) -> Choice {
@@ -21,6 +21,15 @@ fn choice_for(track: Track, hold: Hold, loop_frames: LoopFrames) -> Choice {
   Choice.only(Limit { from: track.stage(hold.first), to: track.stage(hold.last + 1), most: spare })
 }
 
+// No pause could be dropped or shortened, alone or with others, without lengthening another.
+spec fn has_none_to_spare(track: Track, loop_frames: LoopFrames, pauses: [Size]) -> Bool {
+  every other: Animation {
+    if other.track == track and other.loop_frames == loop_frames and fits(other.pauses, pauses) {
+      other.pauses == pauses
+    }
+  }
+}
+
 fn pauses_for(
   track: Track,
   crossings: [Crossing],
@@ -30,6 +39,7 @@ fn pauses_for(
   proved require every crossing in crossings { crossing.is_on(track) }
   proved require has_every_overlap(track, crossings)
   claim if result is some(found) { keeps_the_rules(track, loop_frames, found) }
+  claim if should_trim and result is some(found) { has_none_to_spare(track, loop_frames, found) }
   claim every working: Animation {
     if working.track == track and working.loop_frames == loop_frames { result is not none }
   }
@@ -84,6 +94,10 @@ fn animate(
   proved require every crossing in crossings { crossing.is_on(track) }
   proved require has_every_overlap(track, crossings)
   claim if result is some(made) { made.track == track and made.loop_frames == loop_frames }
+  claim if should_trim and result is some(made) {
+    has_none_to_spare(track, loop_frames, made.pauses)
+  }
+
   claim every working: Animation {
     if working.track == track and working.loop_frames == loop_frames { result is not none }
   }
@@ -100,9 +114,16 @@ fn animate(
 // This always ends, since a long enough loop has only one copy on the route at a time.
 pub fn fold(track: Track, asked: LoopFrames, automatic: [Wait] = []) -> Animation {
   claim result.is_best_for(track, automatic, asked)
+  claim result.track == track or has_none_to_spare(result.track, result.loop_frames, result.pauses)
 
   crossings = find_crossings(track)
   helped = track.with_waits(automatic)
+  prove every other: Track {
+    if other.adds_waits(track, automatic) { other == helped }
+  } by {
+    same_waits_are_equal(other.waits, helped.waits)
+  }
+
   var helped_crossings = List<Crossing>()
   var loop_frames = asked
   loop {

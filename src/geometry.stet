@@ -38,7 +38,17 @@ pub data Circle { center: Point, quarters: Size } where quarters >= 1
 // A point on the rim is outside.
 pub type Side = inside | outside
 
+pub spec fn squared_distance(a: Point, b: Point) -> Int {
+  (a.x - b.x) * (a.x - b.x) + (a.y - b.y) * (a.y - b.y)
+}
+
+pub spec fn Circle.is_on(self, side: Side, point: Point) -> Bool {
+  (side == :inside) == (16 * squared_distance(point, @center) < @quarters * @quarters)
+}
+
 pub fn Circle.side_of(self, point: Point) -> Side {
+  claim @is_on(result, point)
+
   across = point.x - @center.x
   down = point.y - @center.y
   if 16 * (across * across + down * down) < @quarters * @quarters { :inside } else { :outside }

@@ -258,6 +258,17 @@ pub fn lay_out(route: Route) -> Layout {
   // The planner is given each of the route's waits, with its own limit, and no others.
   claim if succeeds { limits_of(result.track.waits) == limits_in(route.steps) }
 
+  // The automatic waits are the ones that this layout is due.
+  claim if succeeds {
+    autowait.are_due(
+      result.track,
+      result.doors,
+      result.point_lines.map(line => route.autowait_at(line)),
+      result.automatic_waits,
+      result.track.points.size,
+    )
+  }
+
   track = Track { diameter: route.settings.diameter, points: [route.start], waits: [] }
   var layout = Layout { settings: route.settings, track, point_lines: [route.start_line] }
   var here = route.start, heading: Vec2<F64>? = none, legs = List<Leg>()

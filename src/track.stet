@@ -123,6 +123,22 @@ pub spec fn is_journey(track: Track, pauses: [Size], places: [Size]) -> Bool {
     and every age in 0..places.size { is_at(track, pauses, places[age], age) }
 }
 
+// Waits are in order, so there's only one way to add some to a track.
+pub proof fn same_waits_are_equal(waits: [Wait], others: [Wait]) {
+  require every k in 1..waits.size { waits[k - 1].place < waits[k].place }
+  require every k in 1..others.size { others[k - 1].place < others[k].place }
+  require every wait: Wait { waits.has(wait) == others.has(wait) }
+  claim waits == others
+
+  if waits.size > 0 { prove others.has(waits[0]) }
+  if others.size > 0 { prove waits.has(others[0]) }
+  if waits.size == 0 { return }
+  prove every k in 1..waits.size { waits[0].place < waits[k].place }
+  prove every k in 1..others.size { others[0].place < others[k].place }
+  prove waits[0] == others[0]
+  same_waits_are_equal(waits[1..], others[1..])
+}
+
 pub proof fn arrivals_rise(track: Track, pauses: [Size], place: Int, later: Int) {
   require pauses.size == track.waits.size, place <= later
   claim arrival_at(track, pauses, later) - arrival_at(track, pauses, place) >= later - place
