@@ -130,12 +130,8 @@ pub proof fn same_waits_are_equal(waits: [Wait], others: [Wait]) {
   require every wait: Wait { waits.has(wait) == others.has(wait) }
   claim waits == others
 
-  if waits.size > 0 { prove others.has(waits[0]) }
-  if others.size > 0 { prove waits.has(others[0]) }
   if waits.size == 0 { return }
   prove every k in 1..waits.size { waits[0].place < waits[k].place }
-  prove every k in 1..others.size { others[0].place < others[k].place }
-  prove waits[0] == others[0]
   same_waits_are_equal(waits[1..], others[1..])
 }
 
