@@ -1,7 +1,9 @@
 # Notes
 
 ## Open questions about the spec
-None.
+- Should pauses at my own waits alone be trimmed too? Once in a while, several of them could be cut
+  together, though not one frame at a time. That's done whenever automatic pauses are taken.
+  Otherwise it isn't, so that no old route's picture changes.
 
 ## Rules that must always hold
 1. The picture repeats exactly after a whole number of frames.
@@ -27,7 +29,8 @@ None.
   picks which copy goes first at each crossing, and a pause is taken at the latest wait that will do
   for that order.
 - When automatic pauses are needed, the search treats my waits and the automatic ones alike. So it
-  may pass one of mine by, and pause at a later automatic one.
+  may pass one of mine by, and pause at a later automatic one. No pause is then needless: none could
+  be dropped or shortened, alone or with others, without lengthening another.
 - An automatic wait keeps out of every machine's reach, on any pass. A door's reach is the distance
   from which it opens, which is 1.2 travelers from its middle, or more for a fast traveler. A lift's
   or a turnstile's runs from the first spot to the last that's less than 1.25 travelers from the

@@ -55,6 +55,7 @@ Positions are whole pixels, with y running down the page. The picture is sized t
 | `turnstile X Y` | Go straight there, through a turnstile halfway. The step has to be at least three travelers long. |
 | `lift X Y` | Ride straight there. The car has to get back in time for the next copy. |
 | `wait N` | The traveler may pause here, for up to N frames. |
+| `autowait N` | On the steps below, the traveler may pause just short of each crossing, for up to N frames. |
 
 The route may cross itself anywhere but through a lift, a turnstile or a door's post. The traveler
 may touch a post, and may use the doorway again. The steps just before and after a door have to clear
@@ -63,14 +64,47 @@ its posts too, so a door's step has to be 1.52 travelers long if one meets it at
 A journey may have 1,000,000 frames at most before any pauses, counting the start as one. Pauses may
 take it past that. A longer one is refused at the first step that takes it over, even with `--frame`.
 
-If your loop was lengthened, put a `wait` between the two lines that meet, a little clear of the
-crossing, or shorten the lift.
+If your loop was lengthened, first try `autowait 30` at the top of the route. If that isn't enough,
+put a `wait` between the two lines that meet, a little clear of the crossing, or shorten the lift.
 
 A minute-long route with up to a hundred waits usually takes well under a second, even as a random
-scribble, and a plain one of five hours takes a few seconds. But the search never settles for a longer
-loop to save time. It can take minutes if a route with hundreds of waits has to be lengthened a lot,
-and there's no telling how long if a dozen passes share one crossing and all have long waits. Fewer
-or shorter waits, or asking for a longer loop, cure that.
+scribble, and so does a weave of fifty crossings with `autowait`. A plain one of five hours takes a
+few seconds, though one that zigzags in rows can take from ten seconds to over forty. But the search
+never settles for a longer loop to save time. It can take minutes if a route with hundreds of waits,
+yours or automatic, has to be lengthened a lot, and there's no telling how long if a dozen passes
+share one crossing and all have long waits. Fewer or shorter waits, or asking for a longer loop, cure
+that.
+
+## Letting the command place the waits
+
+    autowait 30
+    start 0 0
+    walk 200 0
+    walk 200 100
+    walk 100 100
+    walk 100 -100
+
+`autowait N` permits automatic pauses of up to N frames each, where N is from 0 to 100,000. It covers
+the steps below it, until the next `autowait`, and may stand anywhere, any number of times.
+`autowait 0` turns them off, which is how a route begins.
+
+A *spot* is the traveler's position in one frame, before any pauses. It belongs to the step that leads
+to it, so the start belongs to none.
+- A spot is *on a crossing* if another, earlier or later, is less than 1.25 travelers from it, and one
+  between the two is at least 2 travelers from it. So roads that merge or double back count too.
+- A spot is *free* if it isn't on a crossing, it's out of reach of every door, lift and turnstile, and
+  its step is covered with an N above 0.
+- Before each run of spots on a crossing, the last free spot gets a wait, however far back that is,
+  with the N of its own step. Runs that lead back to one spot share its wait. If a `wait` line of
+  yours is on that spot, it keeps its own limit, and none is added.
+
+The loop is the shortest that works with both kinds of wait. If your own can give that loop alone, no
+automatic pause is taken, and the picture and the report are as they'd be without `autowait`. An
+automatic wait is only drawn if the traveler pauses there. The report gives its step's line and its
+position:
+
+    Pauses:
+      line 6, near 100 32: 9 frames
 
 ## What's proved and what's tested
 Most proofs start from the route once it's laid out as a position for each frame. All of them end
@@ -81,9 +115,14 @@ the search ends, and that no arithmetic overflows, isn't proved. An overflow wou
 - The copies' positions repeat exactly after the loop's whole number of frames.
 - Every copy makes the same journey, from the first position to the last, and skips none.
 - In any frame, the centers of any two copies are at least the route's `size` apart.
-- The traveler pauses only at a wait, and for no longer than its line allows.
-- When the loop is lengthened, no permitted pauses would have worked in yours, or in any between.
-  A plan only works if each lift and turnstile has one copy at a time within its reach.
+- The traveler pauses only at a wait, yours or automatic, and for no longer than its limit.
+- The automatic waits are just those that the rules above give, with their steps' limits. Which
+  `autowait` line covers a spot, and how far each machine reaches, are only tested.
+- When the loop is lengthened, no permitted pauses would have worked in yours, or in any between,
+  with the automatic waits or without them. So `autowait` never lengthens a loop. A plan only works
+  if each lift and turnstile has one copy at a time within its reach.
+- No automatic pause is taken if your own waits can give the same loop. If one is taken, then no
+  pause of either kind could be dropped or shortened without lengthening another.
 - The layout has as many doors, lifts and turnstiles as the route, and the loop leaves time for no
   other machine.
 - The drawing code is given that loop, whole and at the route's `fps`, or else one still.
@@ -102,12 +141,13 @@ the search ends, and that no arithmetic overflows, isn't proved. An overflow wou
 
 **Only tested:**
 - Reading the route, and the report.
-- Laying it out: the positions, where each wait and machine stands, and how far a machine reaches.
+- Laying it out: the positions, where each `wait` line and machine stands, and how far a machine reaches.
 - That a route is refused if it runs through a lift, a turnstile or a door's post, even between two
   frames. For posts, the refusals are compared with a slow model's on random routes.
 - That the picture is never saved over the route.
 - That a door shuts again, and that a turnstile's arms turn with a copy and miss it.
-- That no pause is needless, and that it's taken late.
+- That a pause is taken late, and that with your own waits alone, no one frame of it could be dropped.
+- That `autowait` changes nothing unless it shortens the loop, and which waits are drawn.
 - The SVG itself. A player in the tests works out each shape in each frame from the markup alone.
   The example and a few hundred random routes are checked that way against the route's steps: the
   loop and its rate, a copy's journey across the seam, its size as drawn, the doors' leaves, posts
