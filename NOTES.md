@@ -1,9 +1,7 @@
 # Notes
 
 ## Open questions about the spec
-- Should pauses at my own waits alone be trimmed too? Once in a while, several of them could be cut
-  together, though not one frame at a time. That's done whenever automatic pauses are taken.
-  Otherwise it isn't, so that no old route's picture changes.
+None.
 
 ## Rules that must always hold
 1. The picture repeats exactly after a whole number of frames.
@@ -28,6 +26,8 @@
 - The pauses aren't always the fewest possible. If none are needed there are none. The search
   picks which copy goes first at each crossing, and a pause is taken at the latest wait that will do
   for that order.
+- Pauses at my own waits alone aren't trimmed. Once in a while, several of them could be cut
+  together, though not one frame at a time.
 - When automatic pauses are needed, the search treats my waits and the automatic ones alike. So it
   may pass one of mine by, and pause at a later automatic one. No pause is then needless: none could
   be dropped or shortened, alone or with others, without lengthening another.
