@@ -1,7 +1,11 @@
 # Notes
 
 ## Open questions about the spec
-None.
+- What if no permitted pauses work in the length that `beat` rounds up to? A longer loop isn't always
+  a safer one: a route that works in 55 frames may collide in 100, where `loop 100` gives 109, which
+  is off the beat. For now the loop goes on to the first whole number of beats that works, so
+  `beat 100` gives that route 200 frames. That keeps rules 3 and 11. The report gives the beats as
+  usual, and doesn't say that any were passed over.
 
 ## Rules that must always hold
 1. The picture repeats exactly after a whole number of frames.
@@ -9,8 +13,9 @@ None.
 3. No two copies overlap in any frame.
 4. The traveler pauses only at my `wait` lines and at the automatic waits, and for no longer than
    each one's limit. Where the automatic ones go depends on the route alone, never on the loop.
-5. My loop is lengthened only if no permitted pauses would do, of both kinds together, and by as few
-   frames as possible. The search has no time limit, and never settles for a longer loop.
+5. My loop is lengthened only to reach a whole number of beats, or if no permitted pauses would do,
+   of both kinds together, and by as few frames as possible. The search has no time limit, and never
+   settles for a longer loop.
 6. Every door is open, every lift is there and every turnstile turns for each passing copy.
 7. No copy ever overlaps a door's post, however fast it goes.
 8. A journey of more than 1,000,000 frames before any pauses is refused promptly and in little
@@ -18,6 +23,8 @@ None.
 9. If my own waits alone can give the loop, no automatic pause is taken.
 10. Adding `autowait` to a route that had none never lengthens its loop. Unless it shortens it, the
     picture and the report are exactly as before, apart from line numbers.
+11. With a `beat` line, the loop is a whole number of beats, and is never shorter than I asked for.
+    The picture is the one that I'd get by asking for that length with `loop`.
 
 ## Other rules that a user would notice
 - The route is a text file, with a line for each step. It's read whole before any step is laid out.
@@ -58,3 +65,4 @@ None.
 - A setting may be on any line, but only once. One spot can't have two waits.
 - Settings and waits run from 1 to 100,000, and `autowait` from 0. The whole route stays within
   100,000 pixels of 0 0 on each axis. That keeps the arithmetic exact.
+- `beat` may round a loop up past 100,000 frames, although `loop` can't ask for that many.
