@@ -29,11 +29,22 @@ pub spec fn Animation.is_of(self, own: Track, automatic: [Wait]) -> Bool {
   @track == own or (automatic.size > 0 and @track.adds_waits(own, automatic))
 }
 
-// No animation of this track works in a shorter loop, from the one that was asked for, whatever its
-// pauses. And it has no automatic waits if the track's own can give its loop.
-pub spec fn Animation.is_best_for(self, own: Track, automatic: [Wait], asked: Int) -> Bool {
-  @is_of(own, automatic) and @loop_frames >= asked and every other: Animation {
-    (if other.is_of(own, automatic) and other.loop_frames >= asked {
+// Its loop is a whole number of beats, and no shorter than the one that was asked for.
+pub spec fn Animation.suits(self, asked: Int, beat_frames: LoopFrames) -> Bool {
+  @loop_frames % beat_frames == 0 and @loop_frames >= asked
+}
+
+// No animation of this track works in a shorter loop that suits, whatever its pauses. And it has no
+// automatic waits if the track's own can give its loop.
+pub spec fn Animation.is_best_for(
+  self,
+  own: Track,
+  automatic: [Wait],
+  asked: Int,
+  beat_frames: LoopFrames,
+) -> Bool {
+  @is_of(own, automatic) and @suits(asked, beat_frames) and every other: Animation {
+    (if other.is_of(own, automatic) and other.suits(asked, beat_frames) {
       @loop_frames <= other.loop_frames
     }) and if other.track == own and other.loop_frames == @loop_frames { @track == own }
   }

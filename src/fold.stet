@@ -1,5 +1,5 @@
-// Finds the shortest loop, from the one that was asked for, in which permitted pauses keep all the
-// copies apart.
+// Finds the shortest loop of whole beats, from the one that was asked for, in which permitted
+// pauses keep all the copies apart.
 import ./animation { Animation, LoopFrames, is_clear, keeps_the_rules }
 import ./crossings { Crossing, find_crossings, has_every_overlap, passes_all, passing_is_enough }
 import ./search { Choice, Limit, find_pauses, fits, keeps_all, trim }
@@ -112,8 +112,13 @@ fn animate(
 
 // The animation's track only has the automatic waits if its own can't give that loop.
 // This always ends, since a long enough loop has only one copy on the route at a time.
-pub fn fold(track: Track, asked: LoopFrames, automatic: [Wait] = []) -> Animation {
-  claim result.is_best_for(track, automatic, asked)
+pub fn fold(
+  track: Track,
+  asked: LoopFrames,
+  automatic: [Wait] = [],
+  beat_frames: LoopFrames = 1,
+) -> Animation {
+  claim result.is_best_for(track, automatic, asked, beat_frames)
   claim result.track == track or has_none_to_spare(result.track, result.loop_frames, result.pauses)
 
   crossings = find_crossings(track)
@@ -125,11 +130,14 @@ pub fn fold(track: Track, asked: LoopFrames, automatic: [Wait] = []) -> Animatio
   }
 
   var helped_crossings = List<Crossing>()
-  var loop_frames = asked
+  shortest: LoopFrames = asked.round_up(beat_frames)
+  var loop_frames = shortest
   loop {
+    invariant loop_frames % beat_frames == 0
+
     // Every loop that has been given up is one in which nothing works.
     invariant every other: Animation {
-      if other.is_of(track, automatic) and other.loop_frames >= asked {
+      if other.is_of(track, automatic) and other.suits(asked, beat_frames) {
         loop_frames <= other.loop_frames
       }
     }
@@ -141,12 +149,12 @@ pub fn fold(track: Track, asked: LoopFrames, automatic: [Wait] = []) -> Animatio
 
     if not automatic.is_empty() {
       // These take seconds to find on a very long route, so that's left until they're needed.
-      if loop_frames == asked { helped_crossings = find_crossings(helped) }
+      if loop_frames == shortest { helped_crossings = find_crossings(helped) }
       if animate(helped, helped_crossings, loop_frames, should_trim: true) is some(made) {
         return made
       }
     }
 
-    loop_frames += 1
+    loop_frames += beat_frames
   }
 }

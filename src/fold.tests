@@ -152,6 +152,29 @@ test "takes the first loop that both kinds of wait can give, and her own alone i
   expect helped > 100
 }
 
+test "a beat rounds the loop up, and on by whole beats until some permitted pauses work" {
+  var rounded_up = 0, passed_over = 0
+  for seed in 0..1500 {
+    whole = tangle(u64(seed))
+    (own, automatic) = split_waits(whole, seed)
+    (asked, beat_frames) = (1 + seed % 5, 1 + seed % 7)
+    unrounded = fold(own, asked, automatic).loop_frames
+    var expected = unrounded
+    while expected % beat_frames != 0 { expected += 1 }
+    if expected > unrounded { rounded_up += 1 }
+    while not model_can_work(whole, expected, []) {
+      expected += beat_frames
+      passed_over += 1
+    }
+
+    folded = fold(own, asked, automatic, beat_frames)
+    expect folded.loop_frames == expected
+    expect folded == fold(own, expected, automatic)
+  }
+
+  expect rounded_up > 500 and passed_over > 50
+}
+
 // No frame of the pauses could be taken later, and no pauses that are no longer would do.
 fn check_nothing_to_spare(folded: Animation) {
   track = folded.track

@@ -206,7 +206,10 @@ pub fn draw(layout: Layout, animation: Animation, reel: Reel) -> Text {
   // What's drawn is this layout's shortest loop, and either all of it or a still.
   proved require layout.holds_its_machines()
   proved require animation.is_best_for(
-    layout.track, layout.automatic_waits, layout.settings.loop_frames,
+    layout.track,
+    layout.automatic_waits,
+    layout.settings.loop_frames,
+    1,
   )
   proved require reel.is_still() or reel.is_loop(animation.loop_frames, layout.settings.fps)
 
