@@ -6,7 +6,13 @@ import ./route
 
 pub fn fold_route(text: Str) -> (Layout, Animation) {
   laid_out = layout.lay_out(route.parse(text))
-  animation = fold.fold(laid_out.track, laid_out.settings.loop_frames, laid_out.automatic_waits)
+  settings = laid_out.settings
+  animation = fold.fold(
+    laid_out.track,
+    settings.loop_frames,
+    laid_out.automatic_waits,
+    settings.beat_frames(),
+  )
   (laid_out, animation)
 }
 

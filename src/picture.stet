@@ -203,13 +203,13 @@ fn page(track: Track, drawing: Str) -> Text {
 }
 
 pub fn draw(layout: Layout, animation: Animation, reel: Reel) -> Text {
-  // What's drawn is this layout's shortest loop, and either all of it or a still.
+  // What's drawn is this layout's shortest loop of whole beats, and either all of it or a still.
   proved require layout.holds_its_machines()
   proved require animation.is_best_for(
     layout.track,
     layout.automatic_waits,
     layout.settings.loop_frames,
-    1,
+    layout.settings.beat_frames(),
   )
   proved require reel.is_still() or reel.is_loop(animation.loop_frames, layout.settings.fps)
 

@@ -2,6 +2,7 @@
 import ./animation { Animation }
 import ./geometry { Point, units_per_pixel }
 import ./layout { Layout }
+import ./route { Amount }
 import ./trail { Trail }
 
 fn frames(count: Int) -> Text { count.with_noun("frame", "frames") }
@@ -69,7 +70,11 @@ fn section(title: Str, items: [Text]) -> List<Text> {
   ["{title}:"] + items.map(item => "  {item}")
 }
 
-fn verdict(asked: Int, given: Int) -> Text {
+fn verdict(asked: Int, given: Int, beat: Amount? = none) -> Text {
+  if beat is some(beat_frames) {
+    return "{(given / beat_frames).with_noun("beat", "beats")} of {frames(beat_frames)}"
+  }
+
   if given == asked { return "as asked" }
   first: Text = if given == asked + 1 { "" } else { "{asked.with_commas()} to " }
   "since no permitted pauses work in {first}{frames(given - 1)}"
@@ -78,9 +83,10 @@ fn verdict(asked: Int, given: Int) -> Text {
 pub fn describe(layout: Layout, animation: Animation) -> Text {
   fps = layout.settings.fps
   asked = layout.settings.loop_frames
+  reason = verdict(asked, animation.loop_frames, layout.settings.beat)
   copies = animation.most_copies().with_noun("copy", "copies")
   var lines: List<Text> = [
-    "Loop: {duration(animation.loop_frames, fps)}, {verdict(asked, animation.loop_frames)}",
+    "Loop: {duration(animation.loop_frames, fps)}, {reason}",
     "Journey: {duration(animation.journey.size, fps)}, with up to {copies} at once",
   ]
 

@@ -52,3 +52,48 @@ test "names a machine that's too slow for the loop" {
 
 expect verdict(50, 51) == "since no permitted pauses work in 50 frames"
 expect verdict(1000, 1200) == "since no permitted pauses work in 1,000 to 1,199 frames"
+
+test "gives the beats in place of saying that the loop is as asked" {
+  expect report_for("loop 10\nbeat 4\nstart 0 0\nwalk 80 0") == """
+    Loop: 12 frames (0.48 s), 3 beats of 4 frames
+    Journey: 21 frames (0.84 s), with up to 2 copies at once
+    """
+  expect report_for("beat 1000\nstart 0 0\ndoor 200 0") == """
+    Loop: 1,000 frames (40.00 s), 1 beat of 1,000 frames
+    Journey: 51 frames (2.04 s), with up to 1 copy at once
+    """
+}
+
+const crossroads = "start 0 0\nwalk 200 0\nwalk 200 100\nwalk 100 100\nwalk 100 -100"
+
+test "with a beat, the troubles are still those of the loop that she asked for" {
+  expect report_for("beat 12\n{crossroads}") == """
+    Loop: 60 frames (2.40 s), 5 beats of 12 frames
+    Journey: 151 frames (6.04 s), with up to 3 copies at once
+    In 50 frames, with no pauses:
+      line 6 would meet line 3, near 100 16
+    """
+  expect report_for("start 0 0\nwalk 100 0\nlift 100 200\nwalk 200 200\nbeat 25") == """
+    Loop: 75 frames (3.00 s), 3 beats of 25 frames
+    Journey: 76 frames (3.04 s), with up to 2 copies at once
+    In 50 frames, with no pauses:
+      line 3 needs 64 frames for each copy
+    """
+}
+
+test "gives the beats even if the loop didn't need rounding" {
+  expect report_for("beat 1\n{crossroads}") == """
+    Loop: 55 frames (2.20 s), 55 beats of 1 frame
+    Journey: 151 frames (6.04 s), with up to 3 copies at once
+    In 50 frames, with no pauses:
+      line 6 would meet line 3, near 100 16
+    """
+  expect report_for("beat 10\nautowait 30\n{crossroads}") == """
+    Loop: 50 frames (2.00 s), 5 beats of 10 frames
+    Journey: 160 frames (6.40 s), with up to 4 copies at once
+    In 50 frames, with no pauses:
+      line 7 would meet line 4, near 100 16
+    Pauses:
+      line 7, near 100 32: 9 frames
+    """
+}

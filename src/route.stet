@@ -10,7 +10,11 @@ pub data Settings {
   loop_frames: Amount = 50,
   diameter: Length = 24 * units_per_pixel,
   pixels_per_second: Amount = 100,
+  beat: Amount? = none,
 }
+
+// With no `beat` line, any whole number of frames will do.
+pub fn Settings.beat_frames(self) -> Amount { @beat else 1 }
 
 // The ways to get from one point to the next. `pace` is the speed, as a multiple of a walk's.
 pub table Way | pace: F64 {
@@ -44,7 +48,7 @@ pub fn Route.autowait_at(self, line: Int) -> Size {
 // Something wrong in a route file. `line` is none if no one line is at fault.
 pub data Mistake { line: Int?, message: Text }
 
-type Setting = fps | loop | size | speed
+type Setting = fps | loop | beat | size | speed
 
 data Line { number: Int, word: Str, values: List<Str> }
 
@@ -82,6 +86,7 @@ fn Settings.set(edit self, setting: Setting, amount: Amount) {
   match setting {
     :fps => @fps = amount
     :loop => @loop_frames = amount
+    :beat => @beat = amount
     :size => @diameter = amount * units_per_pixel
     :speed => @pixels_per_second = amount
   }

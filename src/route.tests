@@ -63,3 +63,16 @@ test "refuses an autowait that's out of range or isn't one whole number" {
   value = each("", "-1", "100001", "2.5", "1 2", "on", "99999999999999999999")
   expect mistake_in("autowait {value}") == "1: autowait takes one whole number, from 0 to 100000"
 }
+
+test "a beat may be set on any line, but only once" {
+  expect parse("start 0 0\nwalk 200 0").settings.beat is none
+  expect parse("beat 1\nstart 0 0\nwalk 200 0").settings == Settings { beat: 1 }
+  expect parse("start 0 0\nwalk 200 0\nbeat 100000").settings == Settings { beat: 100_000 }
+  expect mistake_in("beat 12\nstart 0 0\nwalk 200 0\nbeat 12") == "4: beat is set twice"
+}
+
+test "refuses a beat that's out of range or isn't one whole number" {
+  value = each("", "0", "-1", "100001", "2.5", "1 2", "99999999999999999999")
+  expect mistake_in("beat {value}\nstart 0 0\nwalk 200 0")
+    == "1: beat takes one whole number, from 1 to 100000"
+}
