@@ -143,6 +143,28 @@ pub fn Animation.place_in_hold(self, hold: Hold, frame: Int) -> Size? {
   if age < @track.arrival(@pauses, hold.last + 1) { @journey[age] } else { none }
 }
 
+// A beat rounds up the loop that there'd be without it, and only goes further if nothing works in
+// that length.
+pub proof fn beat_rounds_up(
+  unrounded: Animation,
+  on_beat: Animation,
+  own: Track,
+  automatic: [Wait],
+  asked: Int,
+  beat_frames: LoopFrames,
+) {
+  require unrounded.is_best_for(own, automatic, asked, 1)
+  require on_beat.is_best_for(own, automatic, asked, beat_frames)
+
+  spec rounded = unrounded.loop_frames.ceil_div(beat_frames) * beat_frames
+  claim on_beat.loop_frames >= rounded
+  claim every working: Animation {
+    if working.is_of(own, automatic) and working.loop_frames == rounded {
+      on_beat.loop_frames == rounded
+    }
+  }
+}
+
 // Every copy is where another was a loop before.
 pub proof fn repeats(animation: Animation, frame: Int, next: Int, laps: Size) {
   require frame <= Int.max_value() - animation.loop_frames, next == frame + animation.loop_frames

@@ -213,6 +213,11 @@ pub fn draw(layout: Layout, animation: Animation, reel: Reel) -> Text {
   )
   proved require reel.is_still() or reel.is_loop(animation.loop_frames, layout.settings.fps)
 
+  // The frames that are played never drift off her music, or fall short of what she asked for.
+  proved require if not reel.is_still() and layout.settings.beat is some(beat) {
+    reel.frames.size % beat == 0 and reel.frames.size >= layout.settings.loop_frames
+  }
+
   track = animation.track
   var drawing = road(track)
   for index, wait in track.waits {
