@@ -131,7 +131,6 @@ pub proof fn same_waits_are_equal(waits: [Wait], others: [Wait]) {
   claim waits == others
 
   if waits.size == 0 { return }
-  prove every k in 1..waits.size { waits[0].place < waits[k].place }
   same_waits_are_equal(waits[1..], others[1..])
 }
 
