@@ -2,8 +2,9 @@
 
 Folds one long journey into a short seamless loop, full of copies of the traveler. You write a
 route. The command sends in a new copy every loop, finds where the route would meet its own earlier
-selves, and adds pauses where you allow them. Only if no pauses will do does it lengthen the loop.
-It writes an animated SVG, with every door, lift and turnstile timed for each passing copy.
+selves, and adds pauses where you allow them. It only lengthens the loop if no pauses will do, or to
+fit the beat of your music. It writes an animated SVG, with every door, lift and turnstile timed for
+each passing copy.
 
     stet release -o out/queueing
     out/queueing examples/commute.route -o commute.svg
@@ -46,6 +47,7 @@ Positions are whole pixels, with y running down the page. The picture is sized t
 |-|-|
 | `fps N` | Frames a second. The default is 25. |
 | `loop N` | The loop that you'd like, in frames. The default is 50. |
+| `beat N` | A beat of your music lasts N frames. The loop is rounded up to a whole number of beats. |
 | `size N` | The traveler's diameter, in pixels. The default is 24. |
 | `speed N` | Walking speed, in pixels a second. The default is 100. |
 | `start X Y` | Where the journey begins. |
@@ -64,7 +66,7 @@ its posts too, so a door's step has to be 1.52 travelers long if one meets it at
 A journey may have 1,000,000 frames at most before any pauses, counting the start as one. Pauses may
 take it past that. A longer one is refused at the first step that takes it over, even with `--frame`.
 
-If your loop was lengthened, first try `autowait 30` at the top of the route. If that isn't enough,
+If no pauses work in your loop, first try `autowait 30` at the top of the route. If that isn't enough,
 put a `wait` between the two lines that meet, a little clear of the crossing, or shorten the lift.
 
 A minute-long route with up to a hundred waits usually takes well under a second, even as a random
@@ -106,6 +108,22 @@ position:
     Pauses:
       line 6, near 100 32: 9 frames
 
+## Cutting the loop to music
+
+`beat N` says that a beat lasts N frames, from 1 to 100,000. The loop that you'd get without it is
+rounded up to a whole number of beats, unless it's one already. The picture is the one that you'd get
+by asking for that length with `loop`, so the frame rate and the walking speed don't change. With
+`beat 12`, a loop that would come back as 55 frames becomes:
+
+    Loop: 60 frames (2.40 s), 5 beats of 12 frames
+
+The report's journey and pauses are those that are drawn, but "In 50 frames, with no pauses" still
+speaks of the loop that you asked for.
+
+Copies that miss each other in one loop can meet in a longer one. If no permitted pauses work in the
+rounded length, you get the first whole number of beats after it in which some do. A `wait` or an
+`autowait` may win those beats back.
+
 ## What's proved and what's tested
 Most proofs start from the route once it's laid out as a position for each frame. All of them end
 at the numbers that are handed to the code that writes the SVG. They cover runs that finish: that
@@ -119,8 +137,11 @@ the search ends, and that no arithmetic overflows, isn't proved. An overflow wou
 - The automatic waits are just those that the rules above give, with their steps' limits. Which
   `autowait` line covers a spot, and how far each machine reaches, are only tested.
 - When the loop is lengthened, no permitted pauses would have worked in yours, or in any between,
-  with the automatic waits or without them. So `autowait` never lengthens a loop. A plan only works
-  if each lift and turnstile has one copy at a time within its reach.
+  with the automatic waits or without them. With a `beat`, that's of the lengths that are whole
+  beats. So `autowait` never lengthens a loop. A plan only works if each lift and turnstile has one
+  copy at a time within its reach.
+- With a `beat`, the loop is a whole number of beats, and is never shorter than you asked for. It's
+  the loop that you'd get without it, rounded up, unless no permitted pauses work in that length.
 - No automatic pause is taken if your own waits can give the same loop. If one is taken, then no
   pause of either kind could be dropped or shortened without lengthening another.
 - The layout has as many doors, lifts and turnstiles as the route, and the loop leaves time for no
@@ -148,6 +169,7 @@ the search ends, and that no arithmetic overflows, isn't proved. An overflow wou
 - That a door shuts again, and that a turnstile's arms turn with a copy and miss it.
 - That a pause is taken late, and that with your own waits alone, no one frame of it could be dropped.
 - That `autowait` changes nothing unless it shortens the loop, and which waits are drawn.
+- That the picture with a `beat` is the very one that `loop` gives for that length.
 - The SVG itself. A player in the tests works out each shape in each frame from the markup alone.
   The example and a few hundred random routes are checked that way against the route's steps: the
   loop and its rate, a copy's journey across the seam, its size as drawn, the doors' leaves, posts
