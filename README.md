@@ -132,24 +132,25 @@ the search ends, and that no arithmetic overflows, isn't proved. An overflow wou
 **Proved:**
 - The copies' positions repeat exactly after the loop's whole number of frames.
 - Every copy makes the same journey, from the first position to the last, and skips none.
-- In any frame, the centers of any two copies are at least the route's `size` apart.
+- In any frame, the centers of any two copies are at least the route's `size` apart. Between two
+  frames, fast copies may still hop through each other.
 - The traveler pauses only at a wait, yours or automatic, and for no longer than its limit.
 - The automatic waits are just those that the rules above give, with their steps' limits. Which
   `autowait` line covers a spot, and how far each machine reaches, are only tested.
-- When the loop is lengthened, no permitted pauses would have worked in yours, or in any between,
-  with the automatic waits or without them. With a `beat`, that's of the lengths that are whole
-  beats. So `autowait` never lengthens a loop. A plan only works if each lift and turnstile has one
-  copy at a time within its reach.
+- The loop is the shortest, from yours up, in which any permitted pauses work, at your waits and the
+  automatic ones together. With a `beat`, it's the shortest such loop of whole beats. Pauses *work*
+  if no copies overlap, and each lift and turnstile is free in time for the next copy.
+- Adding `autowait` to a route that had none never lengthens its loop.
 - With a `beat`, the loop is a whole number of beats, and is never shorter than you asked for. It's
   the loop that you'd get without it, rounded up, unless no permitted pauses work in that length.
 - No automatic pause is taken if your own waits can give the same loop. If one is taken, then no
   pause of either kind could be dropped or shortened without lengthening another.
-- The layout has as many doors, lifts and turnstiles as the route, and the loop leaves time for no
-  other machine.
-- The drawing code is given that loop, whole and at the route's `fps`, or else one still.
+- As many doors, lifts and turnstiles are laid out as the route has.
+- The drawing code is given every frame of the loop, at the route's `fps`, or else one still.
 - A door is wide open whenever a copy is within its reach.
-- A lift or a turnstile is ready again before the next copy comes. If a lift's busy time fills the
-  loop, its car never stands idle.
+- A lift or a turnstile has only one copy within its reach at a time, and a lift's car is back by the
+  time the next one comes.
+- A lift only counts as busy while a copy is within its reach, or its car isn't back yet.
 - A lift's car is with any copy that's riding it. It stays in its shaft, and never skips one of the
   ride's positions, on its way back or at the loop's seam.
 
@@ -161,11 +162,11 @@ the search ends, and that no arithmetic overflows, isn't proved. An overflow wou
   names the right line, is only tested.
 
 **Only tested:**
-- Reading the route, and the report.
+- Reading the route and its settings, `beat` among them, and writing the report.
 - Laying it out: the positions, where each `wait` line and machine stands, and how far a machine reaches.
 - That a route is refused if it runs through a lift, a turnstile or a door's post, even between two
   frames. For posts, the refusals are compared with a slow model's on random routes.
-- That the picture is never saved over the route.
+- That `-o` never saves the picture over the route's file, unless the route came through a pipe.
 - That a door shuts again, and that a turnstile's arms turn with a copy and miss it.
 - That a pause is taken late, and that with your own waits alone, no one frame of it could be dropped.
 - That `autowait` changes nothing unless it shortens the loop, and which waits are drawn.
