@@ -1,11 +1,7 @@
 # Notes
 
 ## Open questions about the spec
-- What if no permitted pauses work in the length that `beat` rounds up to? A longer loop isn't always
-  a safer one: a route that works in 55 frames may collide in 100, where `loop 100` gives 109, which
-  is off the beat. For now the loop goes on to the first whole number of beats that works, so
-  `beat 100` gives that route 200 frames. That keeps rules 3 and 11. The report gives the beats as
-  usual, and doesn't say that any were passed over.
+None.
 
 ## Rules that must always hold
 1. The picture repeats exactly after a whole number of frames.
@@ -25,6 +21,8 @@
     picture and the report are exactly as before, apart from line numbers.
 11. With a `beat` line, the loop is a whole number of beats, and is never shorter than I asked for.
     The picture is the one that I'd get by asking for that length with `loop`.
+12. If no permitted pauses work in the length that `beat` rounds up to, the loop goes on to the first
+    whole number of beats that works, even past 100,000 frames.
 
 ## Other rules that a user would notice
 - The route is a text file, with a line for each step. It's read whole before any step is laid out.

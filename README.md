@@ -121,8 +121,8 @@ The report's journey and pauses are those that are drawn, but "In 50 frames, wit
 speaks of the loop that you asked for.
 
 Copies that miss each other in one loop can meet in a longer one. If no permitted pauses work in the
-rounded length, you get the first whole number of beats after it in which some do. A `wait` or an
-`autowait` may win those beats back.
+rounded length, you get the first whole number of beats after it in which some do, even past 100,000
+frames. A `wait` or an `autowait` may win those beats back.
 
 ## What's proved and what's tested
 Most proofs start from the route once it's laid out as a position for each frame. All of them end
