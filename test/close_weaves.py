@@ -1,0 +1,42 @@
+#!/usr/bin/env python3
+# Making sure that no pause is needless mustn't stall a close weave with `autowait`.
+import os, resource, subprocess
+
+
+def weave(rows, gap, loop):
+    """Returns a route along some rows, `gap` pixels apart, and then along as many columns."""
+    end = (rows + 1) * gap
+    lines = list(range(gap, end, gap))
+    points = [(x, y) for k, y in enumerate(lines) for x in ((end, 0) if k % 2 else (0, end))]
+    points.append((points[-1][0], end))
+    columns = lines[::-1] if rows % 2 else lines
+    points += [(x, y) for k, x in enumerate(columns) for y in ((0, end) if k % 2 else (end, 0))]
+    steps = [f"{'walk' if k else 'start'} {x} {y}" for k, (x, y) in enumerate(points)]
+    return "\n".join([f"loop {loop}", "autowait 30", *steps])
+
+
+def seconds_used():
+    usage = resource.getrusage(resource.RUSAGE_CHILDREN)
+    return usage.ru_utime + usage.ru_stime
+
+
+def draw(rows, gap, loop, seconds):
+    """Checks that a weave gets its asked loop in time, and returns the report."""
+    before = seconds_used()
+    done = subprocess.run(
+        [os.environ["PROGRAM"], "-", "-o", "out.svg"],
+        input=weave(rows, gap, loop),
+        text=True,
+        capture_output=True,
+        timeout=4 * seconds,
+    )
+    assert seconds_used() - before < seconds, (rows, gap, loop)
+    assert done.returncode == 0 and open("out.svg").read().endswith("</svg>\n"), done.stderr
+    assert done.stderr.startswith(f"Loop: {loop} frames ({loop / 25:.2f} s), as asked\n")
+    os.remove("out.svg")
+    return done.stderr
+
+
+draw(11, 64, loop=20, seconds=5)
+draw(14, 72, loop=25, seconds=5)
+draw(25, 70, loop=50, seconds=20)
