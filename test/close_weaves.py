@@ -1,6 +1,6 @@
 #!/usr/bin/env python3
 # Making sure that no pause is needless mustn't stall a close weave with `autowait`.
-import os, resource, subprocess
+import os, random, resource, subprocess, zlib
 
 
 def weave(rows, gap, loop):
@@ -36,6 +36,21 @@ def draw(rows, gap, loop, seconds):
     os.remove("out.svg")
     return done.stderr
 
+
+# These are small enough to be trimmed in full. The checksums are of their reports, which list every
+# pause, so a faster search has to keep them.
+for rows, gap, loop, checksum in [
+    (11, 79, 20, 0x31ABEEAC),
+    (11, 76, 22, 0xFC2AB61C),
+    (13, 84, 23, 0x05D5F943),
+    (14, 64, 20, 0xFCE8C6F7),
+    (20, 70, 50, 0x74F25EBE),
+]:
+    assert zlib.crc32(draw(rows, gap, loop, seconds=5).encode()) == checksum, (rows, gap, loop)
+
+rng = random.Random(0)
+for _ in range(8):
+    draw(rng.randint(16, 21), rng.randint(64, 80), loop=rng.randint(25, 50), seconds=10)
 
 draw(11, 64, loop=20, seconds=5)
 draw(14, 72, loop=25, seconds=5)
