@@ -271,6 +271,27 @@ fn Choice.taken_by(self, pauses: [Size]) -> Limit {
   }
 }
 
+// Returns the pauses with the earliest delays that keep some limits, which mustn't contradict each
+// other. There's nothing to choose, and a search would keep a copy of the bounds for each limit.
+fn earliest_keeping(longest: [Size], limits: [Limit]) -> List<Size> {
+  claim fits(result, longest) and every limit in limits { limit.is_kept(result) }
+
+  var bounds = Bounds.new(longest), open = copy limits
+  while open.max_by(limit => bounds.excess(limit)) is some(worst) and bounds.excess(worst) > 0 {
+    invariant every pauses: List<Size> {
+      if bounds.admits(pauses) {
+        fits(pauses, longest) and every limit in limits { open.has(limit) or limit.is_kept(pauses) }
+      }
+    }
+
+    if not bounds.allows(worst) { panic("some pauses keep all the limits") }
+    bounds.add(worst)
+    open.retain(limit => not bounds.implies(limit))
+  }
+
+  bounds.earliest_pauses()
+}
+
 // The side that needs less waiting at one choice may need much more at the next, so the first
 // pauses that are found can have some to spare. Returns pauses that can't be cut without
 // lengthening another.
@@ -287,7 +308,6 @@ pub fn trim(longest: [Size], choices: [Choice], found: [Size]) -> List<Size> {
     shorter = find_pauses(best, choices + [less_in_all]) else return best
 
     // With the full limits again, so that each pause is as late as it can be for those sides.
-    sides = choices.map(choice => Choice.only(choice.taken_by(shorter)))
-    best = find_pauses(longest, sides) else panic("the shorter pauses take those sides")
+    best = earliest_keeping(longest, choices.map(choice => choice.taken_by(shorter)))
   }
 }
