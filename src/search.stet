@@ -66,8 +66,9 @@ fn Bounds.new(longest: [Size]) -> Bounds {
   claim every pauses: List<Size> { result.admits(pauses) == fits(pauses, longest) }
 
   stages = longest.size + 1
+  latest = List.filled_by(stages, stage => longest[..stage].sum())
   most = List.filled_by(stages, from => {
-    List.filled_by(stages, to => if from <= to { longest[from..to].sum() } else { 0 })
+    List.filled_by(stages, to => if from <= to { latest[to] - latest[from] } else { 0 })
   })
 
   prove every pauses: List<Size> {
@@ -84,20 +85,45 @@ fn Bounds.new(longest: [Size]) -> Bounds {
 fn Bounds.allows(self, limit: Limit) -> Bool { @most[limit.to][limit.from] + limit.most >= 0 }
 fn Bounds.implies(self, limit: Limit) -> Bool { @most[limit.from][limit.to] <= limit.most }
 
+// Most of a long search is spent here.
+simd fn tighten(edit row: [Int], through: Int, onward: [Int]) {
+  require row.size == onward.size
+  claim every to in 0..row.size { row[to] == min((old row)[to], through + onward[to]) }
+
+  for to in 0..row.size { row[to] = min(row[to], through + onward[to]) }
+}
+
+// Returns the first and the end of a run of columns, outside which a new limit tightens nothing.
+fn Bounds.columns_tightened_by(self, limit: Limit) -> (Size, Size) {
+  proved require @has_room_for(limit)
+  claim result.0 <= result.1 <= @most.size
+  claim every to in 0..@most.size {
+    result.0 <= to < result.1 or @most[limit.from][to] <= limit.most + @most[limit.to][to]
+  }
+
+  direct = @most[limit.from]
+  onward = @most[limit.to]
+  var first: Size = 0, end: Size = @most.size
+  while first < end and direct[first] <= limit.most + onward[first] { first += 1 }
+  while first < end and direct[end - 1] <= limit.most + onward[end - 1] { end -= 1 }
+  (first, end)
+}
+
 fn Bounds.add(edit self, limit: Limit) {
   proved require @has_room_for(limit)
   claim every pauses: List<Size> {
     @admits(pauses) == ((old self).admits(pauses) and limit.is_kept(pauses))
   }
 
-  onward = copy @most[limit.to]
+  (first, end) = @columns_tightened_by(limit)
+  onward = copy @most[limit.to][first..end]
   for from, edit row in @most {
     invariant every done in 0..from { is_row_with(@most[done], old @most, done, limit) }
     invariant every rest in from..@most.size { @most[rest] == (old @most)[rest] }
 
     through = row[limit.from] + limit.most
     if through >= row[limit.to] { continue }
-    for to in 0..row.size { row[to] = min(row[to], through + onward[to]) }
+    tighten(edit row[first..end], through, onward)
   }
 
   // One pass is enough, since no tightest way goes through the new limit twice.
