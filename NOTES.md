@@ -10,8 +10,8 @@ None.
 4. The traveler pauses only at my `wait` lines and at the automatic waits, and for no longer than
    each one's limit. Where the automatic ones go depends on the route alone, never on the loop.
 5. My loop is lengthened only to reach a whole number of beats, or if no permitted pauses would do,
-   of both kinds together, and by as few frames as possible. The search has no time limit, and never
-   settles for a longer loop.
+   of both kinds together, and by as few frames as possible. The search for the loop has no time
+   limit, and never settles for a longer loop.
 6. Every door is open, every lift is there and every turnstile turns for each passing copy.
 7. No copy ever overlaps a door's post, however fast it goes.
 8. A journey of more than 1,000,000 frames before any pauses is refused promptly and in little
@@ -35,7 +35,8 @@ None.
   together, though not one frame at a time.
 - When automatic pauses are needed, the search treats my waits and the automatic ones alike. So it
   may pass one of mine by, and pause at a later automatic one. No pause is then needless: none could
-  be dropped or shortened, alone or with others, without lengthening another.
+  be dropped or shortened, alone or with others, without lengthening another. The exception is a
+  report that ends with `Some pauses may be needless`, which has the best pauses found until then.
 - An automatic wait keeps out of every machine's reach, on any pass. A door's reach is the distance
   from which it opens, which is 1.2 travelers from its middle, or more for a fast traveler. A lift's
   or a turnstile's runs from the first spot to the last that's less than 1.25 travelers from the

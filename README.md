@@ -74,8 +74,9 @@ scribble, and so does a weave of fifty crossings with `autowait`. A plain one of
 few seconds, though one that zigzags in rows can take from ten seconds to over forty. But the search
 never settles for a longer loop to save time. It can take minutes if a route with hundreds of waits,
 yours or automatic, has to be lengthened a lot, and there's no telling how long if a dozen passes
-share one crossing and all have long waits. Fewer or shorter waits, or asking for a longer loop, cure
-that.
+share one crossing and all have long waits, or if a loop is on the edge of what a close weave can fit
+in. Fewer or shorter waits, or asking for a longer loop, cure that. A close weave of 625 crossings
+usually takes a few seconds and 1.5 to 3 GB of memory, and larger ones take more.
 
 ## Letting the command place the waits
 
@@ -107,6 +108,11 @@ position:
 
     Pauses:
       line 6, near 100 32: 9 frames
+
+The command then makes sure that no pause is needless. On a close weave that could take minutes, so it
+stops after a fixed amount of work, which takes a second or two and is the same on every run. Only
+then, the report ends with `Some pauses may be needless`. The loop is still the shortest, and no copies
+overlap, but the journey may be longer than it has to be.
 
 ## Cutting the loop to music
 
@@ -144,7 +150,8 @@ the search ends, and that no arithmetic overflows, isn't proved. An overflow wou
 - With a `beat`, the loop is a whole number of beats, and is never shorter than you asked for. It's
   the loop that you'd get without it, rounded up, unless no permitted pauses work in that length.
 - No automatic pause is taken if your own waits can give the same loop. If one is taken, then no
-  pause of either kind could be dropped or shortened without lengthening another.
+  pause of either kind could be dropped or shortened without lengthening another, unless making sure
+  of that was stopped.
 - As many doors, lifts and turnstiles are laid out as the route has.
 - The drawing code is given every frame of the loop, at the route's `fps`, or else one still.
 - A door is wide open whenever a copy is within its reach.
@@ -169,6 +176,7 @@ the search ends, and that no arithmetic overflows, isn't proved. An overflow wou
 - That `-o` never saves the picture over the route's file, unless the route came through a pipe.
 - That a door shuts again, and that a turnstile's arms turn with a copy and miss it.
 - That a pause is taken late, and that with your own waits alone, no one frame of it could be dropped.
+- That making sure of the pauses only stops once its work is used up, and that the report says so.
 - That `autowait` changes nothing unless it shortens the loop, and which waits are drawn.
 - That the picture with a `beat` is the very one that `loop` gives for that length.
 - The SVG itself. A player in the tests works out each shape in each frame from the markup alone.

@@ -9,7 +9,8 @@ pub type Animation {
   pub readonly track: Track,
   pub readonly loop_frames: LoopFrames,
   pub readonly pauses: List<Size>,
-  pub readonly journey: List<Size>,  // The place of a copy of each age.
+  pub readonly journey: List<Size>,         // The place of a copy of each age.
+  pub readonly may_pause_needlessly: Bool,  // Trimming the pauses was stopped before it was done.
 }
   claim @track.permits(@pauses) and is_journey(@track, @pauses, @journey)
   claim every hold in @track.holds { busy_frames(@track, @pauses, hold) <= @loop_frames }
@@ -68,9 +69,15 @@ pub spec fn keeps_the_rules(track: Track, loop_frames: LoopFrames, pauses: [Size
 
 // Returns none if the pauses aren't permitted, if a machine would be late, or if two copies would
 // overlap in some frame.
-pub fn Animation.of(track: Track, loop_frames: LoopFrames, pauses: [Size]) -> Animation? {
+pub fn Animation.of(
+  track: Track,
+  loop_frames: LoopFrames,
+  pauses: [Size],
+  may_pause_needlessly: Bool = false,
+) -> Animation? {
   claim if result is some(made) { made.track == track and made.loop_frames == loop_frames }
   claim if result is some(made) { made.pauses == pauses }
+  claim if result is some(made) { made.may_pause_needlessly == may_pause_needlessly }
 
   // It refuses no plan that keeps the rules.
   claim if result is none { not keeps_the_rules(track, loop_frames, pauses) }
@@ -79,7 +86,7 @@ pub fn Animation.of(track: Track, loop_frames: LoopFrames, pauses: [Size]) -> An
   if not track.holds.all(hold => track.is_ready_in_time(hold, pauses, loop_frames)) { return none }
   journey = track.journey(pauses)
   if not overlapping_ages(track, journey, loop_frames).is_empty() { return none }
-  Animation { track, loop_frames, pauses, journey }
+  Animation { track, loop_frames, pauses, journey, may_pause_needlessly }
 }
 
 // For each age at which a copy overlaps a younger one, returns the nearest such age and its own.

@@ -2,8 +2,12 @@
 // pauses keep all the copies apart.
 import ./animation { Animation, LoopFrames, is_clear, keeps_the_rules }
 import ./crossings { Crossing, find_crossings, has_every_overlap, passes_all, passing_is_enough }
-import ./search { Choice, Limit, find_pauses, fits, keeps_all, trim }
+import ./search { Choice, Limit, Plan, find_pauses, fits, keeps_all, trim }
 import ./track { Hold, Track, Wait, busy_frames, is_journey, same_waits_are_equal }
+
+// A second or two of trimming, in the search's units. Changing it, or what the search counts,
+// changes the pauses of any route that runs out.
+const most_trim_work = 8_000_000_000
 
 // The pauses inside a machine have to fit in the part of the loop that it has to spare.
 fn choice_for(track: Track, hold: Hold, loop_frames: LoopFrames) -> Choice {
@@ -30,16 +34,20 @@ spec fn has_none_to_spare(track: Track, loop_frames: LoopFrames, pauses: [Size])
   }
 }
 
+// The pauses are trimmed for up to `trim_work`, or not at all if that's none.
 fn pauses_for(
   track: Track,
   crossings: [Crossing],
   loop_frames: LoopFrames,
-  should_trim: Bool,
-) -> List<Size>? {
+  trim_work: Size?,
+) -> Plan? {
   proved require every crossing in crossings { crossing.is_on(track) }
   proved require has_every_overlap(track, crossings)
-  claim if result is some(found) { keeps_the_rules(track, loop_frames, found) }
-  claim if should_trim and result is some(found) { has_none_to_spare(track, loop_frames, found) }
+  claim if result is some(found) { keeps_the_rules(track, loop_frames, found.pauses) }
+  claim if trim_work is not none and result is some(found) {
+    found.may_be_needless or has_none_to_spare(track, loop_frames, found.pauses)
+  }
+
   claim every working: Animation {
     if working.track == track and working.loop_frames == loop_frames { result is not none }
   }
@@ -74,12 +82,12 @@ fn pauses_for(
     choices.append(crossing.choices(loop_frames, longest))
   }
 
-  var found = try find_pauses(longest, choices)
-  if should_trim { found = trim(longest, choices, found) }
+  var found = Plan { pauses: try find_pauses(longest, choices) }
+  if trim_work is some(most_work) { found = trim(longest, choices, found.pauses, most_work) }
   prove every journey: List<Size> {
-    if is_journey(track, found, journey) { is_clear(track, journey, loop_frames) }
+    if is_journey(track, found.pauses, journey) { is_clear(track, journey, loop_frames) }
   } by {
-    passing_is_enough(track, crossings, found, journey, loop_frames)
+    passing_is_enough(track, crossings, found.pauses, journey, loop_frames)
   }
 
   found
@@ -89,21 +97,21 @@ fn animate(
   track: Track,
   crossings: [Crossing],
   loop_frames: LoopFrames,
-  should_trim: Bool,
+  trim_work: Size?,
 ) -> Animation? {
   proved require every crossing in crossings { crossing.is_on(track) }
   proved require has_every_overlap(track, crossings)
   claim if result is some(made) { made.track == track and made.loop_frames == loop_frames }
-  claim if should_trim and result is some(made) {
-    has_none_to_spare(track, loop_frames, made.pauses)
+  claim if trim_work is not none and result is some(made) {
+    made.may_pause_needlessly or has_none_to_spare(track, loop_frames, made.pauses)
   }
 
   claim every working: Animation {
     if working.track == track and working.loop_frames == loop_frames { result is not none }
   }
 
-  pauses = try pauses_for(track, crossings, loop_frames, should_trim)
-  checked = Animation.of(track, loop_frames, pauses)
+  plan = try pauses_for(track, crossings, loop_frames, trim_work)
+  checked = Animation.of(track, loop_frames, plan.pauses, plan.may_be_needless)
 
   // The search's pauses always pass the check, so no route reaches this panic.
   prove checked is not none
@@ -117,9 +125,12 @@ pub fn fold(
   asked: LoopFrames,
   automatic: [Wait] = [],
   beat_frames: LoopFrames = 1,
+  trim_work: Size = most_trim_work,
 ) -> Animation {
   claim result.is_best_for(track, automatic, asked, beat_frames)
-  claim result.track == track or has_none_to_spare(result.track, result.loop_frames, result.pauses)
+  claim result.track == track
+    or result.may_pause_needlessly
+    or has_none_to_spare(result.track, result.loop_frames, result.pauses)
 
   crossings = find_crossings(track)
   helped = track.with_waits(automatic)
@@ -143,16 +154,12 @@ pub fn fold(
     }
 
     // Her own waits aren't trimmed, so that a route keeps the picture that it's always had.
-    if animate(track, crossings, loop_frames, should_trim: false) is some(unhelped) {
-      return unhelped
-    }
+    if animate(track, crossings, loop_frames, trim_work: none) is some(unhelped) { return unhelped }
 
     if not automatic.is_empty() {
       // These take seconds to find on a very long route, so that's left until they're needed.
       if loop_frames == shortest { helped_crossings = find_crossings(helped) }
-      if animate(helped, helped_crossings, loop_frames, should_trim: true) is some(made) {
-        return made
-      }
+      if animate(helped, helped_crossings, loop_frames, trim_work) is some(made) { return made }
     }
 
     loop_frames += beat_frames

@@ -192,16 +192,38 @@ fn check_nothing_to_spare(folded: Animation) {
   }
 }
 
+// The search's first pauses for these scribbles could be cut, though not one at a time.
+const wasteful: List<Int> = [
+  115, 4382, 8809, 12_077, 18_486, 19_225, 26_480, 33_408, 34_186, 38_481, 46_621,
+]
+
 test "no pause is needless when automatic ones are taken" {
-  // The search's first pauses for these could be cut, though not one at a time.
-  wasteful = [115, 4382, 8809, 12_077, 18_486, 19_225, 26_480, 33_408, 34_186, 38_481, 46_621]
   var helped = 0
   for seed in wasteful + List.filled_by(1000, seed => seed) {
     (laid_out, folded) = helpers.fold_route(helpers.scribble(u64(seed))) catch _ { continue }
     if folded.track == laid_out.track { continue }
+    expect not folded.may_pause_needlessly
     check_nothing_to_spare(folded)
     helped += 1
   }
 
   expect helped > 100
+}
+
+test "wherever trimming is stopped, the loop is the same, the pauses work, and it's admitted" {
+  laid_out = helpers.fold_route(helpers.scribble(u64(each(wasteful)))).0
+  (track, asked) = (laid_out.track, laid_out.settings.loop_frames)
+  trimmed = fold(track, asked, laid_out.automatic_waits)
+  var trim_work: Size = 0
+  loop {
+    folded = fold(track, asked, laid_out.automatic_waits, trim_work: trim_work)
+    expect folded.loop_frames == trimmed.loop_frames
+    expect model_works(folded.track, folded.loop_frames, folded.pauses)
+    if not folded.may_pause_needlessly {
+      expect trim_work > 0 and folded == trimmed
+      return
+    }
+
+    trim_work += 100 + trim_work / 4
+  }
 }

@@ -92,5 +92,6 @@ pub fn describe(layout: Layout, animation: Animation) -> Text {
 
   lines += section("In {frames(asked)}, with no pauses", troubles(layout))
   lines += section("Pauses", pauses(layout, animation))
+  if animation.may_pause_needlessly { lines.push("Some pauses may be needless") }
   lines.join("\n")
 }

@@ -1,3 +1,4 @@
+import ./fold
 import ./helpers { fold_route }
 
 fn report_for(text: Str) -> Text {
@@ -96,4 +97,15 @@ test "gives the beats even if the loop didn't need rounding" {
     Pauses:
       line 7, near 100 32: 9 frames
     """
+}
+
+test "ends by saying that trimming was stopped, which is never so of her own waits alone" {
+  (wait, ending) = each(
+    ("", "Pauses:\n  line 6, near 100 32: 9 frames\nSome pauses may be needless"),
+    ("wait 9\n", "Pauses:\n  line 5: 9 frames"),
+  )
+
+  laid_out = fold_route("autowait 30\n{crossroads.replace("walk 100 100", "{wait}walk 100 100")}").0
+  animation = fold.fold(laid_out.track, 50, laid_out.automatic_waits, trim_work: 0)
+  expect describe(laid_out, animation).ends_with(ending)
 }

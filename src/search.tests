@@ -62,5 +62,7 @@ test "a hopeless knot at the end isn't tried for each of 2^40 ways through the r
 test "trims pauses that can only be cut together, and takes what's left late" {
   // The first wait's pause is 0 or at least 5, and all three add up to 2 or at least 9.
   choices = [outside(0, 1, 0, 5), outside(0, 3, -1, 2), outside(0, 3, 2, 9)]
-  expect trim([9, 9, 9], choices, [5, 4, 0]) == [0, 0, 2]
+  expect trim([9, 9, 9], choices, [5, 4, 0], most_work: 10_000) == Plan { pauses: [0, 0, 2] }
+  expect trim([9, 9, 9], choices, [5, 4, 0], most_work: 0)
+    == Plan { pauses: [5, 4, 0], may_be_needless: true }
 }

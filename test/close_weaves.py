@@ -52,6 +52,10 @@ rng = random.Random(0)
 for _ in range(8):
     draw(rng.randint(16, 21), rng.randint(64, 80), loop=rng.randint(25, 50), seconds=10)
 
-draw(11, 64, loop=20, seconds=5)
+# Trimming stops at the same point on every run, and the report says so.
+report = draw(11, 64, loop=20, seconds=5)
+assert report.endswith("\nSome pauses may be needless\n")
+assert draw(11, 64, loop=20, seconds=5) == report
+
 draw(14, 72, loop=25, seconds=5)
 draw(25, 70, loop=50, seconds=20)
