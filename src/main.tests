@@ -101,6 +101,15 @@ test "the route is never overwritten" with scenarios {
   })
 }
 
+test "a piped route isn't overwritten" with scenarios {
+  text = "start 0 0\nwalk 200 0\n"
+  with_tool(() => {
+    write_file("a.route", text)
+    expect run_command("- -o a.route", input: text) == refusal(2, "--out would overwrite the route")
+    expect read_file("a.route") == text
+  })
+}
+
 // The route is refused as a loop and as a still, and --out is neither created nor changed.
 fn check_refused(text: Str, message: Str) {
   write_file("old.svg", "old")
