@@ -110,6 +110,28 @@ test "a piped route isn't overwritten" with scenarios {
   })
 }
 
+test "--out is spared just if it holds what came on standard input" (comment: Text) with scenarios {
+  text = "{each("", "\u{feff}")}start 0 0\r\nwalk 8 0 # {comment.replace("\n", "\n#")}\n"
+  held = each(text, "", text.trim_end(), "{text}\n", text.replace("\r", ""), text.replace("8", "9"))
+  with_tool(() => {
+    write_file("out", held)
+    saved = run_command("- -o out", input: text)
+    if held == text {
+      expect saved == refusal(2, "--out would overwrite the route") and read_file("out") == text
+    } else {
+      expect saved.exit_code == 0 and read_file("out") == run_command("-", input: text).stdout
+    }
+  })
+}
+
+test "an empty --out isn't taken for an empty route" with scenarios {
+  with_tool(() => {
+    write_file("out", "")
+    expect run_command("- -o out", input: "")
+      == refusal(1, "a route needs a start and somewhere to go")
+  })
+}
+
 // The route is refused as a loop and as a still, and --out is neither created nor changed.
 fn check_refused(text: Str, message: Str) {
   write_file("old.svg", "old")

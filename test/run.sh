@@ -34,12 +34,32 @@ for route in road soft-link hard-link /dev/stdin -; do
     expect_text err 'would overwrite the route'
     cmp road original
   done
+done
 
-  # Another file is replaced, even if it holds the same text.
+# If the route is a named file, another is replaced, even if it holds the same text.
+for route in road soft-link hard-link /dev/stdin; do
   cp road twin
   expect_exit 0 "$PROGRAM" "$route" --out twin < road
   cmp twin road.svg
 done
+
+# Otherwise, any file that holds the same text is left alone.
+cp road twin
+expect_exit 2 "$PROGRAM" - --out twin < road
+for route in - /dev/stdin; do
+  for out in road soft-link hard-link twin; do
+    cat road | expect_exit 2 "$PROGRAM" "$route" --out "$out"
+    expect_text err 'would overwrite the route'
+    cmp "$out" original
+  done
+done
+
+# So is one that's only written once the command has begun.
+{ sleep 0.2; cp road late; cat late; } | expect_exit 2 "$PROGRAM" - --out late
+cmp late original
+
+# An --out that isn't an ordinary file is never read.
+cat road | "$PROGRAM" - --out /dev/stdout 2> err | cmp - road.svg
 
 expect_exit 2 "$PROGRAM" missing
 expect_text err 'no such file or folder'
