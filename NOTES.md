@@ -65,3 +65,5 @@ None.
 - Settings and waits run from 1 to 100,000, and `autowait` from 0. The whole route stays within
   100,000 pixels of 0 0 on each axis. That keeps the arithmetic exact.
 - `beat` may round a loop up past 100,000 frames, although `loop` can't ask for that many.
+- If I name an ordinary file as the route, `-o` may replace another with the same text. A pipe that I
+  name is treated like `-`. If `-o` is the size of a piped route but can't be read, the exit code is 3.

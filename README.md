@@ -29,6 +29,11 @@ Without `-o` it prints the SVG, and a route of `-` is read from standard input. 
 just that frame, as a still. It exits with 1 for a mistake in the route, 2 for a bad option or a
 file that can't be read, and 3 if the picture can't be written.
 
+`-o` won't replace the route's own file, and exits with 2 instead. If the route comes from standard
+input or a pipe, that means any ordinary file that holds exactly the same bytes, and isn't empty. A route
+that was changed along the pipe isn't recognized, so `sed s/30/20/ a.route | queueing - -o a.route`
+does replace it.
+
 ## Writing a route
 
     loop 50
@@ -173,7 +178,7 @@ the search ends, and that no arithmetic overflows, isn't proved. An overflow wou
 - Laying it out: the positions, where each `wait` line and machine stands, and how far a machine reaches.
 - That a route is refused if it runs through a lift, a turnstile or a door's post, even between two
   frames. For posts, the refusals are compared with a slow model's on random routes.
-- That `-o` never saves the picture over the route's file, unless the route came through a pipe.
+- That `-o` never saves the picture over the route's file, unless the route was changed along a pipe.
 - That a door shuts again, and that a turnstile's arms turn with a copy and miss it.
 - That a pause is taken late, and that with your own waits alone, no one frame of it could be dropped.
 - That making sure of the pauses only stops once its work is used up, and that the report says so.

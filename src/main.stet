@@ -24,19 +24,24 @@ Options is cli.Cli {
 type Failure = bad_input(Text) | write_failed(Text)
 
 // Reads the route from a file or standard input, unless it's the file that the picture replaces.
-fn read_route(path: Path?, replaced: io.Stat?) -> List<u8> {
-  if replaced is some(out) {
-    overwrite = Failure.bad_input("--out would overwrite the route")
-    if path is some(input) {
-      if io.stat(input) is some(named) and named.is_same_file(out) { fail overwrite }
-    } else if io.open_stdin() is some(redirected) {
-      if redirected.stat().is_same_file(out) { fail overwrite }
-      return redirected.read_all()
-    }
+fn read_route(options: Options) -> List<u8> {
+  overwrite = Failure.bad_input("--out would overwrite the route")
+  replaced = replaced_file(options)
+  path = options.route.path()
+  named = if path is some(input) { io.stat(input) } else { none }
+  redirected = if path is none { io.open_stdin() } else { none }
+  source = if redirected is some(file) { file.stat() } else { named }
+  if source is some(input) and replaced is some(out) and input.is_same_file(out) { fail overwrite }
+
+  bytes = if redirected is some(file) {
+    file.read_all()
+  } else {
+    io.reader_or_stdin(path).read_all()
   }
 
-  reader = io.reader_or_stdin(path)
-  reader.read_all()
+  // A pipe doesn't say which file it came from, so only the bytes can tell.
+  if named?.kind != :file and out_holds(options, bytes) { fail overwrite }
+  bytes
 }
 
 fn replaced_file(options: Options) -> io.Stat? {
@@ -44,10 +49,17 @@ fn replaced_file(options: Options) -> io.Stat? {
   io.stat(out.path()) catch e { fail Failure.write_failed("{e}") }
 }
 
+// This looks at the file afresh, since whatever fills a pipe may have been writing it too.
+fn out_holds(options: Options, bytes: [u8]) -> Bool {
+  out = options.out else return false
+  replaced = replaced_file(options) else return false
+  if replaced.kind is not :file or replaced.size != bytes.size or bytes.is_empty() { return false }
+  held = io.read(out.path()) catch e { fail Failure.write_failed("{e}") }
+  held == bytes
+}
+
 fn run(options: Options) {
-  bytes = read_route(options.route.path(), replaced_file(options)) catch io.Error(e) {
-    fail Failure.bad_input("{e}")
-  }
+  bytes = read_route(options) catch io.Error(e) { fail Failure.bad_input("{e}") }
 
   text = bytes.utf8() else fail Mistake { line: none, message: "the route isn't UTF-8" }
   laid_out = layout.lay_out(route.parse(text))
