@@ -27,6 +27,14 @@ test "prints or saves the same SVG, from a file or from standard input" with sce
   })
 }
 
+test "every animated part begins a quarter of a frame early" with scenarios {
+  with_tool(() => {
+    svg = run_command("-", input: "loop 10\nbeat 4\nstart 0 0\nwalk 80 0\n").stdout
+    expect svg.count("<animate") == 5
+    expect svg.count(" dur='0.48s' begin='-0.01s' repeatCount='indefinite' ") == 5
+  })
+}
+
 test "a still is the same a loop later, and not a frame later" with scenarios {
   with_tool(() => {
     still = run_command("in --frame 7").stdout
