@@ -93,6 +93,17 @@ pub fn Show.check_journey(self) {
   }
 }
 
+// A capture at the start or the middle of each frame's time gets that frame, in any loop, even if
+// the viewer's clock is a fifth of a frame out.
+pub fn Show.check_capture(self) {
+  for frame in 0..3 * @film.frames {
+    for offset in [-0.2, 0.0, 0.5, 0.7] {
+      time = (F64(frame) + offset) / F64(@route.settings.fps)
+      expect @film.frame_at(time) == frame % @film.frames
+    }
+  }
+}
+
 // The spots that should have a mark, in order: each `wait` line's, and any other where a copy
 // pauses.
 fn Show.spots_to_mark(self) -> List<Vec2<F64>> {
@@ -379,6 +390,7 @@ pub fn Show.check_scenery(self) {
 pub fn Show.check_all(self) {
   @check_copies()
   @check_journey()
+  @check_capture()
   @check_doors()
   @check_turnstiles()
   @check_lifts()

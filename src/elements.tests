@@ -4,7 +4,7 @@
 pub data Element { name: Text, attributes: Map<Text, List<Text>>, children: List<Element> = [] }
 
 // The loop that all of the animations share.
-pub data Timing { frames: Size, seconds: F64 }
+pub data Timing { frames: Size, seconds: F64, begin: F64 }
 
 pub fn number(text: Str) -> F64 { text.to_float() else panic("{text} isn't a number") }
 
@@ -31,12 +31,18 @@ fn read_tag(tag: Str) -> Element {
   element
 }
 
+// A time in an SVG can't have an exponent.
+fn seconds_in(time: Str) -> F64 {
+  expect not time.contains("e")
+  number(time.strip_suffix("s") else panic("{time} isn't in seconds"))
+}
+
 // Gives an attribute the values of an <animate> or an <animateTransform>.
 fn Element.animate(edit self, animation: Element) -> Timing {
   expect animation.value("calcMode") == "discrete"
   expect animation.value("repeatCount") == "indefinite"
   expect animation.attributes.keys().all(key => {
-    key is "attributeName" | "type" | "calcMode" | "dur" | "repeatCount" | "values"
+    key is "attributeName" | "type" | "calcMode" | "dur" | "begin" | "repeatCount" | "values"
   })
 
   var values: List<Text> = animation.value("values").split(';').map(value => "{value}")
@@ -48,8 +54,11 @@ fn Element.animate(edit self, animation: Element) -> Timing {
   attribute = animation.value("attributeName")
   expect @value(attribute) == values[0]
   @attributes[attribute] = values
-  seconds = animation.value("dur").strip_suffix("s") else panic("dur isn't in seconds")
-  Timing { frames: values.size, seconds: number(seconds) }
+  Timing {
+    frames: values.size,
+    seconds: seconds_in(animation.value("dur")),
+    begin: seconds_in(animation.get("begin") else "0s"),
+  }
 }
 
 // Returns the root, and its timing if anything moves.

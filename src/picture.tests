@@ -1,5 +1,6 @@
 import ./audience { Show }
 import ./helpers { fold_route }
+import ./route
 
 fn between(text: Str, opening: Str, closing: Str) -> Str {
   rest = text.cut_text(opening).1 else panic("there's no {opening}")
@@ -63,6 +64,10 @@ test "copies that are as close as they may be are drawn touching, and no larger"
   expect show.film.sprites_of("traveler").size > 10
   show.check_copies()
   show.check_journey()
+}
+
+test "a capture gets each frame in turn, at any rate" (fps: route.Amount) {
+  show_of("fps {fps}\nspeed {fps}\nsize 1\nloop 7\nstart 0 0\nwalk 20 0").check_capture()
 }
 
 // Steps of 100 pixels or so from 0 0, in each direction.

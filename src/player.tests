@@ -50,9 +50,17 @@ pub fn Sprite.parts(self, class: Str, frame: Int) -> List<Shape> {
 pub data Film {
   frames: Size,
   seconds: F64?,
+  begin: F64,
   page: Shape,
   road: List<Vec2<F64>>,
   sprites: List<Sprite>,
+}
+
+// Returns the frame that's shown at a time, in seconds.
+pub fn Film.frame_at(self, time: F64) -> Size {
+  seconds = @seconds else return 0
+  played = max(time - @begin, 0.0) / seconds * F64(@frames)
+  (played.floor().to_int() else panic("the time is finite")) % @frames
 }
 
 pub fn Film.sprites_of(self, class: Str) -> List<Sprite> {
@@ -204,6 +212,7 @@ pub fn play(svg: Str) -> Film {
   Film {
     frames,
     seconds: timing?.seconds,
+    begin: timing?.begin else 0.0,
     page: page_pen.shape(corners_of(low, high), 0.0),
     road,
     sprites,
