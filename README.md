@@ -29,6 +29,9 @@ Without `-o` it prints the SVG, and a route of `-` is read from standard input. 
 just that frame, as a still. It exits with 1 for a mistake in the route, 2 for a bad option or a
 file that can't be read, and 3 if the picture can't be written.
 
+To capture a video, set the browser to k/fps or (k + 0.5)/fps seconds for frame k. Every animated part
+begins a quarter of a frame early, so neither time is on the line between two frames.
+
 `-o` won't replace the route's own file, and exits with 2 instead. If the route comes from standard
 input or a pipe, that means any ordinary file that holds exactly the same bytes, and isn't empty. A route
 that was changed along the pipe isn't recognized, so `sed s/30/20/ a.route | queueing - -o a.route`
@@ -186,8 +189,8 @@ the search ends, and that no arithmetic overflows, isn't proved. An overflow wou
 - That the picture with a `beat` is the very one that `loop` gives for that length.
 - The SVG itself. A player in the tests works out each shape in each frame from the markup alone.
   The example and a few hundred random routes are checked that way against the route's steps: the
-  loop and its rate, a copy's journey across the seam, its size as drawn, the doors' leaves, posts
-  and lights, the rotors, the cars and the roofs. The player isn't a browser, and the road's width
-  and the decorations were only checked by eye.
+  loop and its rate, the frame that each time shows, a copy's journey across the seam, its size as
+  drawn, the doors' leaves, posts and lights, the rotors, the cars and the roofs. The player isn't a
+  browser, and the road's width and the decorations were only checked by eye.
 
 The search is also compared with one that tries every combination of pauses.

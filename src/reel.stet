@@ -22,8 +22,13 @@ pub spec fn Reel.is_loop(self, loop_frames: Int, fps: Int) -> Bool {
 // the same duration and number of values, so that none can drift from the others.
 fn Reel.animate(self, element: Str, values: [Text]) -> Text {
   if values.all(value => value == values[0]) { return "" }
-  seconds = F64(@frames.size) / F64(@fps else panic("a still has only one value"))
-  timing = "calcMode='discrete' dur='{seconds}s' repeatCount='indefinite'"
+  fps = F64(@fps else panic("a still has only one value"))
+  seconds = F64(@frames.size) / fps
+
+  // A quarter of a frame early, so that a viewer that's set to exactly a frame's time can't round
+  // down to the one before.
+  begin = -0.25 / fps
+  timing = "calcMode='discrete' dur='{seconds}s' begin='{begin}s' repeatCount='indefinite'"
   "<{element} {timing} values='{values.join(";")}'/>\n"
 }
 
@@ -50,7 +55,8 @@ pub fn coordinates(point: Point) -> Text { "{point.x},{point.y}" }
 test "a changing value is animated, and starts as the first frame's" {
   expect Reel.looping(3, 2).moved(:rotate, ["0", "10", "20"], "<a/>")
     == "<g transform='rotate(0)'><animateTransform attributeName='transform' type='rotate' "
-      + "calcMode='discrete' dur='1.5s' repeatCount='indefinite' values='0;10;20'/>\n<a/></g>"
+      + "calcMode='discrete' dur='1.5s' begin='-0.125s' repeatCount='indefinite' "
+      + "values='0;10;20'/>\n<a/></g>"
 }
 
 test "a constant value and a still aren't animated" {

@@ -33,6 +33,7 @@ def play(route, frames, diameter, lifts):
     for animation in root.iterfind(".//*[@values]"):
         assert len(animation.get("values").split(";")) == frames
         assert animation.get("dur") == f"{frames / 25:g}s"
+        assert animation.get("begin") == "-0.01s"
         assert animation.get("calcMode") == "discrete"
         assert animation.get("repeatCount") == "indefinite"
 
