@@ -170,6 +170,19 @@ test "a route that just touches a post, or uses the doorway again, is drawn" wit
   })
 }
 
+test "a route that clips a lift's car is refused, however fast it goes" with scenarios {
+  ride = "walk 0 0\nlift 0 100"
+  message = "another part of the route runs through this lift"
+  with_tool(() => {
+    check_refused("start -100 0\n{ride}\nwalk 143 100\nwalk -27 -70\n", "line 3: {message}")
+    check_refused("fps 1\nstart -100 0\n{ride}\nwalk 147 100\nwalk -23 -70\n", "line 4: {message}")
+
+    // This steps on over one corner, and just misses another.
+    clear = "start -70 -70\n{ride}\nwalk 148 100\nwalk -22 -70\n"
+    expect saved_timing(clear) == (50, 2.0, 136) and checked_show(clear) is not none
+  })
+}
+
 test "a journey that's too long is refused at the first step that takes it over" with scenarios {
   message = "the journey would be longer than 1,000,000 frames"
   with_tool(() => {
