@@ -341,6 +341,30 @@ fn Show.check_trespassing(self) {
   }
 }
 
+// Even between two frames, a copy overlaps the ground that a car sweeps in one unbroken stretch.
+fn Show.check_swept_ground(self) {
+  journey = @journey()
+  for lift in @machines(:lift, "car") {
+    first = lift.sprite.frames[lift.entered % @film.frames][0]
+    last = lift.sprite.frames[lift.left % @film.frames][0]
+    expect (first.distance_to(first.center()) + 0.72 * @diameter()).abs() < epsilon
+    expect (first.radius - 0.26 * @diameter()).abs() < epsilon
+
+    corners = [first.corners[0], last.corners[1], last.corners[2], first.corners[3]]
+    ground = Shape { ..first, corners: corners[..] }
+    var gaps = List<F64>()
+    for age in 1..journey.size {
+      for point in points_along(journey[age - 1], journey[age], @diameter() / 4) {
+        gaps.push(ground.distance_to(point) - @diameter() / 2)
+      }
+    }
+
+    on = gaps.find_where(gap => gap < -lift.rounding()) else panic("nobody rides")
+    off = gaps.find_last_where(gap => gap < -lift.rounding()) else panic("nobody rides")
+    expect gaps[on..=off].all(gap => gap < 3 * lift.rounding())
+  }
+}
+
 // A door's posts reach 0.26 diameters either way along the road, and from 0.6 to 1.02 out to each
 // side. No copy overlaps one, even between two frames.
 fn Show.check_posts(self) {
@@ -395,6 +419,7 @@ pub fn Show.check_all(self) {
   @check_turnstiles()
   @check_lifts()
   @check_trespassing()
+  @check_swept_ground()
   @check_posts()
   @check_scenery()
 }
