@@ -23,6 +23,7 @@ None.
     The picture is the one that I'd get by asking for that length with `loop`.
 12. If no permitted pauses work in the length that `beat` rounds up to, the loop goes on to the first
     whole number of beats that works, even past 100,000 frames.
+13. A copy overlaps a lift's car only while stepping on, riding or stepping off, however fast it goes.
 
 ## Other rules that a user would notice
 - The route is a text file, with a line for each step. It's read whole before any step is laid out.
@@ -49,6 +50,11 @@ None.
   may come in that very frame. A pause in the car or beside it counts.
 - The steps on and off a lift have to stay clear of the open shaft, so a road that meets it at less
   than about 40 degrees is refused.
+- The ground that a car sweeps is measured at the shaft's true slant, against the traveler's positions
+  as drawn. The traveler has left it once a step ends off it or just touching it, or once it's 0.15
+  pixels clear. Until it's that clear, it may still graze the edge by 0.075 pixels, as rounding can.
+- A car's corners stick out of the lift's reach. So a copy that steps on or off over a corner, or
+  pauses there, may overlap the car as it arrives or leaves.
 - A turnstile stands on the traveler's left, and serves one copy at a time.
 - A door opens for any copy that's near, from any side, and stays open if they come too often. For
   a traveler that's fast enough to hop through it between two frames, it opens from further away.

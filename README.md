@@ -71,6 +71,11 @@ The route may cross itself anywhere but through a lift, a turnstile or a door's 
 may touch a post, and may use the doorway again. The steps just before and after a door have to clear
 its posts too, so a door's step has to be 1.52 travelers long if one meets it at a right angle.
 
+A lift's car reaches 0.72 travelers each way, and its corners have a radius of 0.26. The traveler may
+overlap the ground that it sweeps in just one unbroken stretch: stepping on, riding and stepping off.
+Any other overlap is refused, even between two frames, though touching a corner is allowed. The rest
+of the road also has to stay 1.25 travelers from the line of the ride.
+
 A journey may have 1,000,000 frames at most before any pauses, counting the start as one. Pauses may
 take it past that. A longer one is refused at the first step that takes it over, even with `--frame`.
 
@@ -180,7 +185,7 @@ the search ends, and that no arithmetic overflows, isn't proved. An overflow wou
 - Reading the route and its settings, `beat` among them, and writing the report.
 - Laying it out: the positions, where each `wait` line and machine stands, and how far a machine reaches.
 - That a route is refused if it runs through a lift, a turnstile or a door's post, even between two
-  frames. For posts, the refusals are compared with a slow model's on random routes.
+  frames. For posts and a car's corners, the refusals are compared with a slow model's on random routes.
 - That `-o` never saves the picture over the route's file, unless the route was changed along a pipe.
 - That a door shuts again, and that a turnstile's arms turn with a copy and miss it.
 - That a pause is taken late, and that with your own waits alone, no one frame of it could be dropped.

@@ -1,7 +1,7 @@
 // A sliding door. It opens for any copy that comes near, from any side, so it never holds one up.
 import vectors { vec2 }
 import ./animation { Animation }
-import ./geometry { Length, Point, Rect, Segment }
+import ./geometry { Length, Point, Rect, Segment, touch_tolerance }
 import ./route { Amount }
 
 // In the traveler's diameters from the door's middle, with x along the road and y across it.
@@ -9,9 +9,6 @@ const posts = [
   Rect { low: vec2(-0.26, -1.02), high: vec2(0.26, -0.6) },
   Rect { low: vec2(-0.26, 0.6), high: vec2(0.26, 1.02) },
 ]
-
-// A billionth of a pixel, so that floating point can't turn a touch into an overlap.
-const touch_tolerance = 1e-8
 
 pub data Door {
   center: Point,

@@ -8,6 +8,9 @@ pub const units_per_pixel = 10
 pub const max_pixels = 100_000
 const max_units = max_pixels * units_per_pixel
 
+// A billionth of a pixel, so that floating point can't turn a touch into an overlap.
+pub const touch_tolerance = 1e-8
+
 pub type Coordinate = Int where -max_units <= it <= max_units
 pub type Length = Int where 1 <= it <= 2 * max_units
 pub data Point { x: Coordinate, y: Coordinate }

@@ -3,7 +3,7 @@ import math { pi }
 import vectors { Vec2, vec2 }
 import ./autowait
 import ./door { Door }
-import ./geometry { Length, Point, Segment, angle_of, units_per_pixel }
+import ./geometry { Length, Point, Segment, angle_of, touch_tolerance, units_per_pixel }
 import ./lift { Lift }
 import ./route { Mistake, Route, Settings, Step, Way }
 import ./track { Hold, Track, Wait, max_places }
@@ -192,6 +192,33 @@ fn open_shaft(shaft: Segment, diameter: Length) -> Segment {
   Segment { from, to: if fraction < 1 { shaft.to } else { from } }
 }
 
+fn Layout.ends_step(self, place: Size) -> Bool {
+  @point_lines.get(place + 1) != @point_lines[place]
+}
+
+// Follows the road away from one end of a ride, and returns whether it leaves the ground that the
+// car sweeps and then comes back onto it.
+fn Layout.returns_to_car(self, shaft: Segment, places: [Size]) -> Bool {
+  diameter = @track.diameter
+  var deepest: F64? = none  // How far in the traveler may go, once it has stepped off.
+  for k in 1..places.size {
+    here = @track.points[places[k]].vector()
+    move = Segment { from: @track.points[places[k - 1]].vector(), to: here }
+    if deepest is some(depth) and lift.is_swept(move, shaft, diameter, depth) { return true }
+
+    // Near the edge, only the end of a step is sure to be off the ground, since it isn't rounded.
+    // Rounding may still put the next places a little way in.
+    spot = Segment { from: here, to: here }
+    if not lift.is_swept(spot, shaft, diameter, -wobble) {
+      deepest = touch_tolerance
+    } else if @ends_step(places[k]) and not lift.is_swept(spot, shaft, diameter, touch_tolerance) {
+      deepest = deepest else (wobble / 2)
+    }
+  }
+
+  false
+}
+
 fn Layout.add_lift(edit self, leg: Leg) {
   reach = F64(@track.diameter) * 1.25
   shaft = Segment { from: leg.arc.from, to: leg.arc.to }
@@ -205,6 +232,11 @@ fn Layout.add_lift(edit self, leg: Leg) {
       fail leg.obstructed()
     }
   }
+
+  // The car's corners stick out of its reach.
+  before = List.filled_by(leg.first + 1, back => Size(leg.first - back))
+  after = List.filled_by(@track.points.size - leg.last, onward => Size(leg.last + onward))
+  if @returns_to_car(shaft, before) or @returns_to_car(shaft, after) { fail leg.obstructed() }
 
   @lifts.push(Lift { boarding: leg.first, landing: leg.last, hold })
 }

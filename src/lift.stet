@@ -1,6 +1,26 @@
 // A lift with one car, which carries a copy along its shaft and then goes back empty for the next.
+import vectors { vec2 }
 import ./animation { Animation }
+import ./geometry { Length, Rect, Segment }
 import ./track { Hold, arrival_at, busy_frames }
+
+// In the traveler's diameters. The car is square to its shaft, and reaches this far each way.
+const car_reach = 0.72
+const corner_radius = 0.26
+
+// Whether a traveler goes more than `depth` into the ground that a car sweeps, anywhere along a
+// move. A negative depth asks whether it comes that close.
+pub fn is_swept(move: Segment, shaft: Segment, diameter: Length, depth: F64) -> Bool {
+  along = shaft.to - shaft.from
+  turn = vec2(along.x, -along.y) / along.length()
+  from = (move.from - shaft.from).rotate(turn)
+  to = (move.to - shaft.from).rotate(turn)
+
+  // The ground is all that's within a corner's radius of this.
+  half = (car_reach - corner_radius) * F64(diameter)
+  core = Rect { low: vec2(-half, -half), high: vec2(along.length() + half, half) }
+  Segment { from, to }.is_within((corner_radius + 0.5) * F64(diameter) - depth, core)
+}
 
 // The ride runs from the place `boarding` to the place `landing`. The hold also covers the steps on
 // and off, and the frames in which the car is on its way back. In the frame that it gets there, the
