@@ -109,3 +109,16 @@ test "ends by saying that trimming was stopped, which is never so of her own wai
   animation = fold.fold(laid_out.track, 50, laid_out.automatic_waits, trim_work: 0)
   expect describe(laid_out, animation).ends_with(ending)
 }
+
+// A straight road of equal steps.
+fn steps_of(pixels: Int, count: Size) -> Text {
+  "start 0 0\n" + List.filled_by(count, step => "walk {(step + 1) * pixels} 0\n").join("")
+}
+
+test "warns that short steps have changed the speed" {
+  expect report_for(steps_of(1, count: 600)) == """
+    Loop: 50 frames (2.00 s), as asked
+    Journey: 601 frames (24.04 s), with up to 13 copies at once
+    Speed: short steps take 600 frames in place of 150
+    """
+}
