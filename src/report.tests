@@ -1,3 +1,4 @@
+import random
 import ./fold
 import ./helpers { fold_route }
 
@@ -121,4 +122,64 @@ test "warns that short steps have changed the speed" {
     Journey: 601 frames (24.04 s), with up to 13 copies at once
     Speed: short steps take 600 frames in place of 150
     """
+}
+
+// Returns the report's third line if it's about the speed, which no other line may be.
+fn speed_warning(text: Str) -> Text? {
+  report = report_for(text)
+  at = try report.lines().find_where(line => line.starts_with("Speed: "))
+  expect at == 2
+  report.lines()[at].trim_prefix("Speed: short steps take ")
+}
+
+test "only warns of a change of more than a fifth, and of at least a second" {
+  expect speed_warning(steps_of(5, count: 120)) is none
+  expect speed_warning("speed 99\n{steps_of(5, count: 120)}") == "120 frames in place of 152"
+  expect speed_warning(steps_of(10, count: 60)) is none
+  expect speed_warning("{steps_of(10, count: 60)}walk 601 0") == "181 frames in place of 150"
+  expect speed_warning(steps_of(1, count: 32)) is none
+  expect speed_warning(steps_of(1, count: 33)) == "33 frames in place of 8"
+  expect speed_warning(steps_of(1, count: 4002)) == "4,002 frames in place of 1,001"
+  expect speed_warning("fps 1\n{steps_of(1, count: 1)}") == "1 frame in place of 0"
+}
+
+test "a bend's time is that of its arc" {
+  expect speed_warning("fps 1\nstart -1 0\nwalk 0 0\nbend 0 200") == "4 frames in place of 3"
+}
+
+test "warns just if the steps are far from their own paces" {
+  var warned = 0, quiet = 0
+  for seed in 0..500 {
+    var rng = random.new(u64(seed))
+    (fps, speed) = (1 + rng.below(12), 1 + rng.below(150))
+    var text = "size 1\nloop 1\nfps {fps}\nspeed {speed}\nstart 0 0\n", x = 0
+    var time = 0  // In fourteenths of the time to walk a pixel, so that it's exact.
+    for _ in 0..1 + rng.below(30) {
+      (way, slowness) = [("walk", 14), ("door", 14), ("lift", 7), ("turnstile", 20)][rng.below(4)]
+      pixels = 3 + rng.below(12)
+      x += pixels
+      time += pixels * slowness
+      text += "{way} {x} 0\n"
+    }
+
+    taken = fold_route(text).0.track.points.size - 1
+    unrounded = (time * fps + 7 * speed) / (14 * speed)
+    change = (taken - unrounded).abs()
+    if F64(change) > F64(unrounded) / 5 and change >= fps {
+      expect speed_warning(text) == "{frames(taken)} in place of {unrounded}"
+      warned += 1
+    } else {
+      expect speed_warning(text) is none
+      quiet += 1
+    }
+  }
+
+  expect warned > 100 and quiet > 100
+}
+
+test "pauses don't count toward a change of speed" {
+  text =
+    "autowait 30\n{crossroads}\n" + List.filled_by(100, step => "walk 100 {-101 - step}\n").join("")
+  expect fold_route(text).1.pauses.sum() == 9
+  expect speed_warning(text) == "250 frames in place of 175"
 }
