@@ -43,7 +43,7 @@ None.
   or a turnstile's runs from the first spot to the last that's less than 1.25 travelers from the
   shaft, or 1.6 from the hub.
 - A pause is always shorter than the loop, or the next copy would walk into it.
-- Each step is rounded to a whole number of frames, at least one, so its speed may be a little off.
+- A turnstile's step takes an even number of frames, which counts toward the report's Speed line.
 - A lift eases in and out at twice walking speed on average, and goes back just as fast. A turnstile
   slows the traveler to 0.7 of walking speed. A door doesn't slow it.
 - A lift is busy from when a copy comes near the car until the empty car is back, and the next copy

@@ -76,6 +76,17 @@ overlap the ground that it sweeps in just one unbroken stretch: stepping on, rid
 Any other overlap is refused, even between two frames, though touching a corner is allowed. The rest
 of the road also has to stay 1.25 travelers from the line of the ride.
 
+Each step is rounded to a whole number of frames, and takes at least one. So many short steps can
+make the traveler crawl, or hurry: a straight 600 pixels takes 6 s as one step, and 24 s as 600. The
+report warns of that, just below its Journey line:
+
+    Speed: short steps take 600 frames in place of 150
+
+The first number is the frames that all the steps take, without the start or pauses. The second is the
+sum of their unrounded times, each at its own pace, to the nearest frame. You're only warned if they
+differ by more than a fifth of the second, and by at least `fps` frames. Longer steps, or a `bend` in
+place of a traced curve, cure it.
+
 A journey may have 1,000,000 frames at most before any pauses, counting the start as one. Pauses may
 take it past that. A longer one is refused at the first step that takes it over, even with `--frame`.
 

@@ -19,6 +19,7 @@ pub data Layout {
   lifts: List<Lift> = [],
   turnstiles: List<Turnstile> = [],
   automatic_waits: List<Wait> = [],  // These aren't in the track, which has only the `wait` lines.
+  paced_length: F64 = 0.0,           // The sum of each step's length divided by its pace.
 }
 
 // The planner knows of every lift and turnstile, and so leaves time for it.
@@ -78,11 +79,14 @@ fn arc_for(way: Way, from: Point, to: Point, heading: Vec2<F64>?, line: Int) -> 
   Arc { ..straight, turn: 2 * angle }
 }
 
-// A step takes a whole number of frames, so that it ends exactly on its point.
+// At walking speed, to the nearest frame.
 fn frames_to_cover(length: F64, settings: Settings) -> Size {
   frames = length * F64(settings.fps) / F64(settings.pixels_per_second * units_per_pixel)
-  max(frames.round().to_int() else panic("an arc's length is finite"), 1)
+  frames.round().to_int() else panic("an arc's length is finite")
 }
+
+// How long the steps would take if they weren't each rounded.
+pub fn Layout.unrounded_frames(self) -> Size { frames_to_cover(@paced_length, @settings) }
 
 fn Layout.last_place(self) -> Size { @track.points.size - 1 }
 
@@ -96,7 +100,11 @@ fn Leg.obstructed(self) -> Mistake {
 
 fn Layout.follow(edit self, way: Way, arc: Arc, line: Int) -> Leg {
   first = @last_place()
-  var frames = frames_to_cover(arc.length() / way.pace, @settings)
+  paced_length = arc.length() / way.pace
+  @paced_length += paced_length
+
+  // A step takes a whole number of frames, so that it ends exactly on its point.
+  var frames = max(frames_to_cover(paced_length, @settings), 1)
   if way is :turnstile { frames = frames.round_up(2) }  // So that one place is in the middle.
   if @track.points.size + frames > max_places {
     fail Mistake {

@@ -15,6 +15,15 @@ fn near(point: Point) -> Text {
   "near {point.x / units_per_pixel} {point.y / units_per_pixel}"
 }
 
+// Only a change of more than a fifth, and of at least a second, is worth a warning.
+fn speed_change(layout: Layout) -> Text? {
+  taken = layout.track.points.size - 1
+  unrounded = layout.unrounded_frames()
+  change = (taken - unrounded).abs()
+  if 5 * change <= unrounded or change < layout.settings.fps { return none }
+  "short steps take {frames(taken)} in place of {unrounded.with_commas()}"
+}
+
 // What would go wrong in the loop that she asked for, if the traveler never paused.
 fn troubles(layout: Layout) -> List<Text> {
   track = layout.track
@@ -90,6 +99,7 @@ pub fn describe(layout: Layout, animation: Animation) -> Text {
     "Journey: {duration(animation.journey.size, fps)}, with up to {copies} at once",
   ]
 
+  if speed_change(layout) is some(change) { lines.push("Speed: {change}") }
   lines += section("In {frames(asked)}, with no pauses", troubles(layout))
   lines += section("Pauses", pauses(layout, animation))
   if animation.may_pause_needlessly { lines.push("Some pauses may be needless") }
