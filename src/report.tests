@@ -143,6 +143,19 @@ test "only warns of a change of more than a fifth, and of at least a second" {
   expect speed_warning("fps 1\n{steps_of(1, count: 1)}") == "1 frame in place of 0"
 }
 
+test "a crossroads in steps of five pixels is just a fifth too quick, so there's no warning" {
+  var text = "loop 40\nstart 0 0\n", x = 0, y = 0
+  for (across, down, count) in [(5, 0, 40), (0, 5, 20), (-5, 0, 20), (0, -5, 40)] {
+    for _ in 0..count {
+      (x, y) = (x + across, y + down)
+      text += "walk {x} {y}\n"
+    }
+  }
+
+  expect report_for(text)
+    .contains("Journey: 121 frames (4.84 s), with up to 3 copies at once\nIn 40 frames, with no")
+}
+
 test "a bend's time is that of its arc" {
   expect speed_warning("fps 1\nstart -1 0\nwalk 0 0\nbend 0 200") == "4 frames in place of 3"
 }
