@@ -1,7 +1,10 @@
 # Notes
 
 ## Open questions about the spec
-None.
+- Should a lift count as busy while a copy is on a corner of its car? The corners stick out of the
+  lift's reach, so a copy that steps on or off over one, or pauses there, may overlap the car as it
+  arrives or leaves. For now that counts as stepping on or off, since a longer busy time would
+  lengthen some loops.
 
 ## Rules that must always hold
 1. The picture repeats exactly after a whole number of frames.
@@ -53,8 +56,6 @@ None.
 - The ground that a car sweeps is measured at the shaft's true slant, against the traveler's positions
   as drawn. The traveler has left it once a step ends off it or just touching it, or once it's 0.15
   pixels clear. Until it's that clear, it may still graze the edge by 0.075 pixels, as rounding can.
-- A car's corners stick out of the lift's reach. So a copy that steps on or off over a corner, or
-  pauses there, may overlap the car as it arrives or leaves.
 - A turnstile stands on the traveler's left, and serves one copy at a time.
 - A door opens for any copy that's near, from any side, and stays open if they come too often. For
   a traveler that's fast enough to hop through it between two frames, it opens from further away.
