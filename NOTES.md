@@ -1,32 +1,22 @@
 # Notes
 
-## Open questions about the spec
-- Should a lift count as busy while a copy is on a corner of its car? The corners stick out of the
-  lift's reach, so a copy that steps on or off over one, or pauses there, may overlap the car as it
-  arrives or leaves. For now that counts as stepping on or off, since a longer busy time would
-  lengthen some loops.
-
 ## Rules that must always hold
 1. The picture repeats exactly after a whole number of frames.
 2. Every copy makes the identical journey, from the start to the end, and skips none of it.
 3. No two copies overlap in any frame.
 4. The traveler pauses only at my `wait` lines and at the automatic waits, and for no longer than
    each one's limit. Where the automatic ones go depends on the route alone, never on the loop.
-5. My loop is lengthened only to reach a whole number of beats, or if no permitted pauses would do,
-   of both kinds together, and by as few frames as possible. The search for the loop has no time
-   limit, and never settles for a longer loop.
-6. Every door is open, every lift is there and every turnstile turns for each passing copy.
-7. No copy ever overlaps a door's post, however fast it goes.
-8. A journey of more than 1,000,000 frames before any pauses is refused promptly and in little
+5. The loop is the shortest, from the one that I asked for up, in which permitted pauses work, of both
+   kinds together. With a `beat` line, it's the shortest such loop of whole beats, even past 100,000
+   frames, and the picture is the one that I'd get by asking for that length with `loop`. The search
+   has no time limit, and never settles for a longer loop.
+6. Adding `autowait` to a route that had none never lengthens its loop. Unless it shortens it, no
+   automatic pause is taken, and the picture and the report are the same, apart from line numbers.
+7. Every door is open, every lift is there and every turnstile turns for each passing copy.
+8. However fast it goes, a copy never overlaps a door's post, and overlaps the ground that a lift's car
+   sweeps in just one unbroken stretch: stepping on, riding and stepping off.
+9. A journey of more than 1,000,000 frames before any pauses is refused promptly and in little
    memory, however long it would be.
-9. If my own waits alone can give the loop, no automatic pause is taken.
-10. Adding `autowait` to a route that had none never lengthens its loop. Unless it shortens it, the
-    picture and the report are exactly as before, apart from line numbers.
-11. With a `beat` line, the loop is a whole number of beats, and is never shorter than I asked for.
-    The picture is the one that I'd get by asking for that length with `loop`.
-12. If no permitted pauses work in the length that `beat` rounds up to, the loop goes on to the first
-    whole number of beats that works, even past 100,000 frames.
-13. A copy overlaps a lift's car only while stepping on, riding or stepping off, however fast it goes.
 
 ## Other rules that a user would notice
 - The route is a text file, with a line for each step. It's read whole before any step is laid out.
@@ -50,7 +40,9 @@
 - A lift eases in and out at twice walking speed on average, and goes back just as fast. A turnstile
   slows the traveler to 0.7 of walking speed. A door doesn't slow it.
 - A lift is busy from when a copy comes near the car until the empty car is back, and the next copy
-  may come in that very frame. A pause in the car or beside it counts.
+  may come in that very frame. A pause in the car or beside it counts. The car's corners stick out of
+  the lift's reach. A copy on one, within its unbroken stretch, is stepping on or off, and the lift
+  needn't be busy for it, so it may overlap the car as that arrives or leaves.
 - The steps on and off a lift have to stay clear of the open shaft, so a road that meets it at less
   than about 40 degrees is refused.
 - The ground that a car sweeps is measured at the shaft's true slant, against the traveler's positions
