@@ -227,3 +227,16 @@ test "wherever trimming is stopped, the loop is the same, the pauses work, and i
     trim_work += 100 + trim_work / 4
   }
 }
+
+// The count decides the pauses of any route whose trimming is stopped, so it mustn't drift.
+test "trimming takes exactly this much work" {
+  least_work = [10_408, 3001, 2295, 6889, 1490, 5591, 715, 2014, 975, 7065, 2291]
+  for at, seed in wasteful {
+    laid_out = helpers.fold_route(helpers.scribble(u64(seed))).0
+    (track, asked) = (laid_out.track, laid_out.settings.loop_frames)
+    for trim_work in [least_work[at] - 1, least_work[at]] {
+      folded = fold(track, asked, laid_out.automatic_waits, trim_work: trim_work)
+      expect folded.may_pause_needlessly == (trim_work < least_work[at])
+    }
+  }
+}

@@ -27,6 +27,44 @@ test "prints or saves the same SVG, from a file or from standard input" with sce
   })
 }
 
+const curl: [u8] = embed "../examples/curl.route"
+const curl_picture: [u8] = embed "../test/golden/curl.svg"
+const slanting_picture: [u8] = embed "../test/golden/slanting_machines.svg"
+
+test "the README's example gives just this picture and report" with scenarios {
+  with_tool(() => {
+    write_file("a.route", curl)
+    printed = run_command("a.route")
+    expect printed.exit_code == 0 and printed.stdout == curl_picture.utf8()
+    expect printed.stderr == """
+      Loop: 50 frames (2.00 s), as asked
+      Journey: 219 frames (8.76 s), with up to 5 copies at once
+      In 50 frames, with no pauses:
+        line 7 would meet line 3, near 140 16
+      Pauses:
+        line 6: 8 frames
+
+      """
+  })
+}
+
+test "a still of slanting machines gives just this picture and report" with scenarios {
+  text = "size 35\nfps 12\nloop 10\nstart 0 0\ndoor 120 50\nwalk 160 60\nlift 190 150\n"
+    + "walk 270 160\nturnstile 380 90\nwalk 420 90\n"
+  with_tool(() => {
+    printed = run_command("- --frame 8", input: text)
+    expect printed.exit_code == 0 and printed.stdout == slanting_picture.utf8()
+    expect printed.stderr == """
+      Loop: 22 frames (1.83 s), since no permitted pauses work in 10 to 21 frames
+      Journey: 65 frames (5.42 s), with up to 3 copies at once
+      In 10 frames, with no pauses:
+        line 7 needs 22 frames for each copy
+        line 9 needs 17 frames for each copy
+
+      """
+  })
+}
+
 test "every animated part begins a quarter of a frame early" with scenarios {
   with_tool(() => {
     svg = run_command("-", input: "loop 10\nbeat 4\nstart 0 0\nwalk 80 0\n").stdout
@@ -180,6 +218,19 @@ test "a route that clips a lift's car is refused, however fast it goes" with sce
     // This steps on over one corner, and just misses another.
     clear = "start -70 -70\n{ride}\nwalk 148 100\nwalk -22 -70\n"
     expect saved_timing(clear) == (50, 2.0, 136) and checked_show(clear) is not none
+  })
+}
+
+test "a route through an open shaft or a rotor is refused, and so is a short turnstile"
+    with scenarios {
+  through = "line 2: another part of the route runs through this"
+  with_tool(() => {
+    check_refused("start 0 0\nlift 0 200\nwalk 60 60\n", "{through} lift")
+    check_refused("start 0 0\nturnstile 100 0\nwalk 100 -50\nwalk 0 -50\n", "{through} turnstile")
+    check_refused(
+      "size 30\nstart 0 0\nturnstile 89 0\n",
+      "line 3: a turnstile needs 90 pixels of road",
+    )
   })
 }
 
@@ -424,6 +475,10 @@ test "a rounded loop in which copies would collide goes on by whole beats" with 
   with_tool(() => {
     // The route works in 55 frames, but in none from 92 to 108.
     expect saved_timing("beat 48\n{no_waits}") == (144, 5.76, 151)
+    expect run_command("-", input: "beat 48\n{no_waits}").stderr.starts_with("""
+      Loop: 144 frames (5.76 s), 3 beats of 48 frames
+      Journey: 151 frames (6.04 s), with up to 2 copies at once
+      """)
     check_same_picture("beat 100\n{no_waits}", "loop 200\n{no_waits}")
     expect run_command("-", input: "beat 100\n{no_waits}").stderr
       .starts_with("Loop: 200 frames (8.00 s), 2 beats of 100 frames\n")

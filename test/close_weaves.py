@@ -53,9 +53,11 @@ for _ in range(8):
     draw(rng.randint(16, 21), rng.randint(64, 80), loop=rng.randint(25, 50), seconds=10)
 
 # Trimming stops at the same point on every run, and the report says so.
-report = draw(11, 64, loop=20, seconds=5)
-assert report.endswith("\nSome pauses may be needless\n")
-assert draw(11, 64, loop=20, seconds=5) == report
-
-draw(14, 72, loop=25, seconds=5)
-draw(25, 70, loop=50, seconds=20)
+for rows, gap, loop, seconds, checksum in [
+    (11, 64, 20, 5, 0x2B424437),
+    (14, 72, 25, 5, 0xE6E25E83),
+    (25, 70, 50, 20, 0x40895C3A),
+]:
+    report = draw(rows, gap, loop, seconds)
+    assert report.endswith("\nSome pauses may be needless\n"), (rows, gap, loop)
+    assert zlib.crc32(report.encode()) == checksum, (rows, gap, loop)
