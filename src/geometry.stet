@@ -11,6 +11,9 @@ const max_units = max_pixels * units_per_pixel
 // A billionth of a pixel, so that floating point can't turn a touch into an overlap.
 pub const touch_tolerance = 1e-8
 
+// Rounding can move a point by 0.71 units, so a slow traveler's distance can wobble by twice that.
+pub const wobble = 1.5
+
 pub type Coordinate = Int where -max_units <= it <= max_units
 pub type Length = Int where 1 <= it <= 2 * max_units
 pub data Point { x: Coordinate, y: Coordinate }
@@ -26,6 +29,10 @@ pub fn Point.vector(self) -> Vec2<F64> { vec2(F64(@x), F64(@y)) }
 
 // In radians, clockwise from the right, since y runs down the page.
 pub fn angle_of(direction: Vec2<F64>) -> F64 { direction.y.atan2(direction.x) }
+
+pub fn rotated(vector: Vec2<F64>, angle: F64) -> Vec2<F64> {
+  vector.rotate(vec2(angle.cos(), angle.sin()))
+}
 
 // Two discs of one diameter overlap just when their centers are within that diameter. Discs that
 // only touch don't overlap.

@@ -3,7 +3,10 @@ import math { pi }
 import vectors { Vec2, vec2 }
 import ./autowait
 import ./door { Door }
-import ./geometry { Length, Point, Segment, angle_of, touch_tolerance, units_per_pixel }
+import ./geometry {
+  Length, Point, Segment, angle_of, rotated, touch_tolerance, units_per_pixel, wobble,
+}
+import ./leg { Arc, Leg, arc_for }
 import ./lift { Lift }
 import ./route { Mistake, Route, Settings, Step, Way }
 import ./track { Hold, Track, Wait, max_places }
@@ -38,47 +41,6 @@ spec fn count_of(steps: [Step], way: Way) -> Int {
   steps.count(step => step.action is :go(taken, _) and taken == way)
 }
 
-// A straight line or a circular arc. `turn` is how far the heading changes along it, in radians.
-data Arc { from: Vec2<F64>, to: Vec2<F64>, turn: F64 }
-
-fn Arc.length(self) -> F64 {
-  chord = (@to - @from).length()
-  if @turn == 0.0 { chord } else { chord * (@turn / 2) / (@turn / 2).sin() }
-}
-
-fn Arc.position(self, fraction: F64) -> Vec2<F64> {
-  if @turn == 0.0 { return @from.mix(@to, fraction) }
-
-  // The chord to a point on the way is the whole chord, turned back and shortened.
-  half = @turn / 2
-  @from + rotated(@to - @from, half * (fraction - 1)) * ((half * fraction).sin() / half.sin())
-}
-
-fn Arc.final_heading(self) -> Vec2<F64> { rotated(@to - @from, @turn / 2) }
-
-fn rotated(vector: Vec2<F64>, angle: F64) -> Vec2<F64> {
-  vector.rotate(vec2(angle.cos(), angle.sin()))
-}
-
-// Returns the arc that a step follows. `heading` is none before the first step.
-fn arc_for(way: Way, from: Point, to: Point, heading: Vec2<F64>?, line: Int) -> Arc {
-  if from == to {
-    fail Mistake { line, message: "the traveler is already there" }
-  }
-
-  straight = Arc { from: from.vector(), to: to.vector(), turn: 0.0 }
-  if way is not :bend { return straight }
-
-  ahead = heading else fail Mistake { line, message: "a bend needs a step before it, to aim it" }
-  chord = straight.to - straight.from
-  angle = ahead.cross(chord).atan2(ahead.dot(chord))
-  if angle.abs() > 179.9.to_radians() {
-    fail Mistake { line, message: "a bend can't reach a point that's straight behind" }
-  }
-
-  Arc { ..straight, turn: 2 * angle }
-}
-
 // At walking speed, to the nearest frame.
 fn frames_to_cover(length: F64, settings: Settings) -> Size {
   frames = length * F64(settings.fps) / F64(settings.pixels_per_second * units_per_pixel)
@@ -89,14 +51,6 @@ fn frames_to_cover(length: F64, settings: Settings) -> Size {
 pub fn Layout.unrounded_frames(self) -> Size { frames_to_cover(@paced_length, @settings) }
 
 fn Layout.last_place(self) -> Size { @track.points.size - 1 }
-
-// A step that has been laid out, from the place `first` to the place `last`.
-data Leg { way: Way, arc: Arc, line: Int, first: Size, last: Size }
-
-fn Leg.obstructed(self) -> Mistake {
-  obstacle = if @way is :door { "door's post" } else { @way.name }
-  Mistake { line: @line, message: "another part of the route runs through this {obstacle}" }
-}
 
 fn Layout.follow(edit self, way: Way, arc: Arc, line: Int) -> Leg {
   first = @last_place()
@@ -125,15 +79,10 @@ fn Layout.follow(edit self, way: Way, arc: Arc, line: Int) -> Leg {
   Leg { way, arc, line, first, last: @last_place() }
 }
 
-// The piece of road that leads to a place, which a copy covers between two frames.
-fn move_to(track: Track, place: Size) -> Segment {
-  Segment { from: track.points[place - 1].vector(), to: track.points[place].vector() }
-}
-
 fn moves_within(track: Track, distance: F64, center: Point) -> List<Segment> {
   var moves = List<Segment>()
   for place in 1..track.points.size {
-    move = move_to(track, place)
+    move = track.move_to(place)
     if move.distance_to(center.vector()) < distance { moves.push(move) }
   }
 
@@ -170,26 +119,9 @@ fn Layout.add_door(edit self, leg: Leg) {
   @doors.push(door)
 }
 
-// Rounding a point can move it by 0.71 units, so a slow traveler's distance can wobble by twice
-// that.
-const wobble = 1.5
-
-// Gives a machine the run of places that are within reach of its core. The rest of the road has to
-// stay out of reach, even between two places.
-fn Layout.add_hold(edit self, leg: Leg, core: Segment, reach: F64, reset_frames: Size) -> Hold {
-  distances = @track.points.map(point => core.distance_to(point.vector()))
-  first = distances.find_where(away => away < reach) else panic("the leg is in reach")
-  last = distances.find_last_where(away => away < reach) else panic("the leg is in reach")
-  if not distances[first..=last].all(away => away < reach + wobble) { fail leg.obstructed() }
-  for place in 1..@track.points.size {
-    if first <= place <= last + 1 { continue }
-    if move_to(@track, place).gap_to(core) < reach - wobble { fail leg.obstructed() }
-  }
-
-  hold = Hold { first, last, reset_frames }
+fn Layout.add_hold(edit self, hold: Hold, line: Int) {
   @track.holds.push(hold)
-  @hold_lines.push(leg.line)
-  hold
+  @hold_lines.push(line)
 }
 
 // The core of what's left open when the car is at a shaft's start. It begins two travelers along,
@@ -230,13 +162,14 @@ fn Layout.returns_to_car(self, shaft: Segment, places: [Size]) -> Bool {
 fn Layout.add_lift(edit self, leg: Leg) {
   reach = F64(@track.diameter) * 1.25
   shaft = Segment { from: leg.arc.from, to: leg.arc.to }
-  hold = @add_hold(leg, shaft, reach, leg.last - leg.first - 1)
+  hold = leg.hold(@track, shaft, reach, leg.last - leg.first - 1)
+  @add_hold(hold, leg.line)
 
   // The steps on and off may only use the end of the shaft where the car is waiting.
   for place in max(hold.first, 1)..=min(hold.last + 1, @last_place()) {
     if leg.first < place <= leg.last { continue }
     from_car = if place <= leg.first { shaft } else { Segment { from: shaft.to, to: shaft.from } }
-    if move_to(@track, place).gap_to(open_shaft(from_car, @track.diameter)) < reach {
+    if @track.move_to(place).gap_to(open_shaft(from_car, @track.diameter)) < reach {
       fail leg.obstructed()
     }
   }
@@ -261,7 +194,8 @@ fn Layout.add_turnstile(edit self, leg: Leg) {
 
   ahead = leg.arc.final_heading().normalize() else panic("a step has some length")
   hub = leg.arc.position(0.5) + rotated(ahead, -pi / 2) * (turnstile.hub_offset * diameter)
-  hold = @add_hold(leg, Segment { from: hub, to: hub }, turnstile.reach * diameter, 0)
+  hold = leg.hold(@track, Segment { from: hub, to: hub }, turnstile.reach * diameter, 0)
+  @add_hold(hold, leg.line)
   if hold.first < leg.first or hold.last > leg.last { fail leg.obstructed() }
 
   @turnstiles.push(Turnstile { middle: (leg.first + leg.last) / 2, ahead, hold })

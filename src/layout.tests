@@ -291,7 +291,7 @@ test "a road past a car's corner is refused just if it overlaps it, before or af
     (landing, passing) = [(2, 4), (4, 0)][rng.below(2)]
     if passing == 0 { stops.reverse() }
     pass = layout_of(with_lift_to(0, stops[passing..passing + 2]) + settings).track
-    moves = List.filled_by(pass.points.size - 1, at => move_to(pass, at + 1))
+    moves = List.filled_by(pass.points.size - 1, at => pass.move_to(at + 1))
     diameter = F64(pass.diameter)
     overlaps = moves.any(move => gap_from_shaft(move, shaft, 0.46 * diameter) < 0.76 * diameter)
 

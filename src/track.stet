@@ -2,7 +2,7 @@
 //
 // A "place" is an index into the track's points. An "age" is the number of frames since a copy set
 // out. A list of "pauses" has a number of frames for each of the track's waits.
-import ./geometry { Length, Point }
+import ./geometry { Length, Point, Segment }
 
 // A place where the traveler may pause, and for how many frames at most.
 pub data Wait { place: Size, longest: Size }
@@ -30,6 +30,11 @@ pub fn Track.with_waits(self, more: [Wait]) -> Track {
   claim result.adds_waits(self, more)
 
   Track { ..self, waits: (@waits + more).sorted_by(wait => wait.place) }
+}
+
+// The piece of road that leads to a place, which a copy covers between two frames.
+pub fn Track.move_to(self, place: Size) -> Segment {
+  Segment { from: @points[place - 1].vector(), to: @points[place].vector() }
 }
 
 // Whether travelers at these two places would overlap.
