@@ -67,6 +67,8 @@ pub fn Circle.side_of(self, point: Point) -> Side {
 // A straight line, which may be a single point.
 pub data Segment { from: Vec2<F64>, to: Vec2<F64> }
 
+pub fn Segment.at(position: Vec2<F64>) -> Segment { Segment { from: position, to: position } }
+
 pub fn Segment.distance_to(self, position: Vec2<F64>) -> F64 {
   along = @to - @from
   fraction = if @from == @to { 0.0 } else { (position - @from).dot(along) / along.length_squared() }

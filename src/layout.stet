@@ -1,11 +1,9 @@
 // Follows a route's steps, and works out the traveler's place for each frame.
 import math { pi }
-import vectors { Vec2, vec2 }
+import vectors { Vec2 }
 import ./autowait
 import ./door { Door }
-import ./geometry {
-  Length, Point, Segment, angle_of, rotated, touch_tolerance, units_per_pixel, wobble,
-}
+import ./geometry { Length, Point, Segment, touch_tolerance, units_per_pixel, wobble }
 import ./leg { Arc, Leg, arc_for }
 import ./lift { Lift }
 import ./route { Mistake, Route, Settings, Step, Way }
@@ -79,46 +77,6 @@ fn Layout.follow(edit self, way: Way, arc: Arc, line: Int) -> Leg {
   Leg { way, arc, line, first, last: @last_place() }
 }
 
-fn moves_within(track: Track, distance: F64, center: Point) -> List<Segment> {
-  var moves = List<Segment>()
-  for place in 1..track.points.size {
-    move = track.move_to(place)
-    if move.distance_to(center.vector()) < distance { moves.push(move) }
-  }
-
-  moves
-}
-
-// A door opens for a copy that could touch a leaf. A fast one could hop through the doorway without
-// ever coming that close, so the reach also takes in the nearer end of each such move.
-fn door_reach(moves: [Segment], diameter: Length, center: Point) -> Length {
-  var reach = diameter * 12 / 10
-  for move in moves {
-    if move.distance_to(center.vector()) < F64(diameter) * 0.6 {
-      nearer = min((move.from - center.vector()).length(), (move.to - center.vector()).length())
-      reach = max(reach, 1 + (nearer.floor().to_int() else panic("both ends are on the page")))
-    }
-  }
-
-  reach
-}
-
-fn Layout.add_door(edit self, leg: Leg) {
-  center = Point.nearest(leg.arc.position(0.5)) else panic("both ends are on the page")
-
-  // From any further off, a traveler can't touch any part of the door.
-  nearby = moves_within(@track, 2 * F64(@track.diameter), center)
-  door = Door {
-    center,
-    heading: angle_of(leg.arc.final_heading()),
-    reach: door_reach(nearby, @track.diameter, center),
-    slide_frames: @settings.fps.ceil_div(5),
-  }
-
-  if door.has_post_on(nearby, @track.diameter) { fail leg.obstructed() }
-  @doors.push(door)
-}
-
 fn Layout.add_hold(edit self, hold: Hold, line: Int) {
   @track.holds.push(hold)
   @hold_lines.push(line)
@@ -183,22 +141,9 @@ fn Layout.add_lift(edit self, leg: Leg) {
 }
 
 fn Layout.add_turnstile(edit self, leg: Leg) {
-  diameter = F64(@track.diameter)
-  least = turnstile.least_road * @track.diameter
-  if leg.arc.length() < F64(least) {
-    fail Mistake {
-      line: leg.line,
-      message: "a turnstile needs {least / units_per_pixel} pixels of road",
-    }
-  }
-
-  ahead = leg.arc.final_heading().normalize() else panic("a step has some length")
-  hub = leg.arc.position(0.5) + rotated(ahead, -pi / 2) * (turnstile.hub_offset * diameter)
-  hold = leg.hold(@track, Segment { from: hub, to: hub }, turnstile.reach * diameter, 0)
-  @add_hold(hold, leg.line)
-  if hold.first < leg.first or hold.last > leg.last { fail leg.obstructed() }
-
-  @turnstiles.push(Turnstile { middle: (leg.first + leg.last) / 2, ahead, hold })
+  stile = Turnstile.on(leg, @track)
+  @add_hold(stile.hold, leg.line)
+  @turnstiles.push(stile)
 }
 
 fn Layout.add_wait(edit self, longest: Size, line: Int) {
@@ -272,7 +217,7 @@ pub fn lay_out(route: Route) -> Layout {
 
     match leg.way {
       :walk | :bend => {}
-      :door => layout.add_door(leg)
+      :door => layout.doors.push(Door.on(leg, layout.track, route.settings.fps))
       :lift => layout.add_lift(leg)
       :turnstile => layout.add_turnstile(leg)
     }

@@ -1,4 +1,6 @@
 import random
+import vectors { vec2 }
+import ./geometry { rotated }
 
 fn layout_of(text: Str) -> Layout { lay_out(route.parse(text)) }
 
