@@ -69,6 +69,8 @@ pub data Segment { from: Vec2<F64>, to: Vec2<F64> }
 
 pub fn Segment.at(position: Vec2<F64>) -> Segment { Segment { from: position, to: position } }
 
+pub fn Segment.reversed(self) -> Segment { Segment { from: @to, to: @from } }
+
 pub fn Segment.distance_to(self, position: Vec2<F64>) -> F64 {
   along = @to - @from
   fraction = if @from == @to { 0.0 } else { (position - @from).dot(along) / along.length_squared() }

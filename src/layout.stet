@@ -3,7 +3,7 @@ import math { pi }
 import vectors { Vec2 }
 import ./autowait
 import ./door { Door }
-import ./geometry { Length, Point, Segment, touch_tolerance, units_per_pixel, wobble }
+import ./geometry { Point, units_per_pixel }
 import ./leg { Arc, Leg, arc_for }
 import ./lift { Lift }
 import ./route { Mistake, Route, Settings, Step, Way }
@@ -82,62 +82,10 @@ fn Layout.add_hold(edit self, hold: Hold, line: Int) {
   @hold_lines.push(line)
 }
 
-// The core of what's left open when the car is at a shaft's start. It begins two travelers along,
-// so its reach ends at the car's edge. In a shorter shaft, it's just that point.
-fn open_shaft(shaft: Segment, diameter: Length) -> Segment {
-  fraction = 2 * F64(diameter) / (shaft.to - shaft.from).length()
-  from = shaft.from.mix(shaft.to, fraction)
-  Segment { from, to: if fraction < 1 { shaft.to } else { from } }
-}
-
-fn Layout.ends_step(self, place: Size) -> Bool {
-  @point_lines.get(place + 1) != @point_lines[place]
-}
-
-// Follows the road away from one end of a ride, and returns whether it leaves the ground that the
-// car sweeps and then comes back onto it.
-fn Layout.returns_to_car(self, shaft: Segment, places: [Size]) -> Bool {
-  diameter = @track.diameter
-  var deepest: F64? = none  // How far in the traveler may go, once it has stepped off.
-  for k in 1..places.size {
-    here = @track.points[places[k]].vector()
-    move = Segment { from: @track.points[places[k - 1]].vector(), to: here }
-    if deepest is some(depth) and lift.is_swept(move, shaft, diameter, depth) { return true }
-
-    // Near the edge, only the end of a step is sure to be off the ground, since it isn't rounded.
-    // Rounding may still put the next places a little way in.
-    spot = Segment { from: here, to: here }
-    if not lift.is_swept(spot, shaft, diameter, -wobble) {
-      deepest = touch_tolerance
-    } else if @ends_step(places[k]) and not lift.is_swept(spot, shaft, diameter, touch_tolerance) {
-      deepest = deepest else (wobble / 2)
-    }
-  }
-
-  false
-}
-
 fn Layout.add_lift(edit self, leg: Leg) {
-  reach = F64(@track.diameter) * 1.25
-  shaft = Segment { from: leg.arc.from, to: leg.arc.to }
-  hold = leg.hold(@track, shaft, reach, leg.last - leg.first - 1)
-  @add_hold(hold, leg.line)
-
-  // The steps on and off may only use the end of the shaft where the car is waiting.
-  for place in max(hold.first, 1)..=min(hold.last + 1, @last_place()) {
-    if leg.first < place <= leg.last { continue }
-    from_car = if place <= leg.first { shaft } else { Segment { from: shaft.to, to: shaft.from } }
-    if @track.move_to(place).gap_to(open_shaft(from_car, @track.diameter)) < reach {
-      fail leg.obstructed()
-    }
-  }
-
-  // The car's corners stick out of its reach.
-  before = List.filled_by(leg.first + 1, back => Size(leg.first - back))
-  after = List.filled_by(@track.points.size - leg.last, onward => Size(leg.last + onward))
-  if @returns_to_car(shaft, before) or @returns_to_car(shaft, after) { fail leg.obstructed() }
-
-  @lifts.push(Lift { boarding: leg.first, landing: leg.last, hold })
+  lift = Lift.on(leg, @track, @point_lines)
+  @add_hold(lift.hold, leg.line)
+  @lifts.push(lift)
 }
 
 fn Layout.add_turnstile(edit self, leg: Leg) {

@@ -1,6 +1,6 @@
 import random
 import vectors { vec2 }
-import ./geometry { rotated }
+import ./geometry { Segment, rotated }
 
 fn layout_of(text: Str) -> Layout { lay_out(route.parse(text)) }
 
