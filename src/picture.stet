@@ -1,10 +1,10 @@
 // Draws an animation as an SVG. Sprites are drawn at a scale where the traveler's diameter is 100.
 import math { pi }
 import ./animation { Animation }
-import ./door { Door }
+import ./door { Door, doorway_half_width, post_half_depth, post_outer_edge }
 import ./geometry { Point, angle_of, units_per_pixel }
 import ./layout { Layout }
-import ./lift { Lift }
+import ./lift { Lift, car_half_width, corner_radius }
 import ./reel { Reel, coordinates }
 import ./track { Track }
 import ./turnstile { Turnstile }
@@ -40,11 +40,6 @@ const wait_mark = """
   <path d='M-13-18v36M13-18v36' stroke='{chalk}' stroke-width='12'/>
   """
 
-const lift_car = """
-  <rect x='-66' y='-66' width='132' height='132' rx='20' fill='#4a4030' stroke='{brass}' stroke-width='12'/>
-  <path d='M-34-34L34 34M34-34L-34 34' stroke='{brass}' stroke-width='6' opacity='.5'/>
-  """
-
 // A copy appears and vanishes under a roof, so that nothing pops when the loop comes round.
 fn roof(color: Str) -> Text {
   """
@@ -61,6 +56,11 @@ fn color_at(track: Track, place: Size) -> Text {
   to = journey_colors[progress / steps + 1]
   channels = [0, 1, 2].map(c => (from[c] + (to[c] - from[c]) * (progress % steps) / steps).hex(2))
   "#{channels.join("")}"
+}
+
+// Converts one of a machine's sizes, which are in the traveler's diameters, to a sprite's scale.
+fn sprite_size(diameters: F64) -> Int {
+  (diameters * 100).round().to_int() else panic("a machine's size is finite")
 }
 
 fn scaled(track: Track, sprite: Str) -> Text {
@@ -132,13 +132,19 @@ fn door_sprite(door: Door, animation: Animation, reel: Reel) -> Text {
   lights: List<Text> =
     openings.map(open => if open == door.slide_frames { go_light } else { stop_light })
 
-  leaf = reel.moved(:scale, lengths, "<rect x='-10' width='20' height='58' fill='{steel}'/>")
-  post = "<rect x='-26' y='-42' width='52' height='42' rx='9' fill='{steel}'/>"
-  light = reel.styled("fill", lights, "<circle cy='-21' r='13' stroke='{night}' stroke-width='5'/>")
+  doorway = sprite_size(doorway_half_width)
+  half_depth = sprite_size(post_half_depth)
+  width = sprite_size(post_outer_edge) - doorway
+  shut = doorway - 2  // This leaves a seam between the leaves.
+  leaf = reel.moved(:scale, lengths, "<rect x='-10' width='20' height='{shut}' fill='{steel}'/>")
+  post = "<rect x='-{half_depth}' y='-{width}' width='{2 * half_depth}' height='{width}' rx='9' "
+    + "fill='{steel}'/>"
+  bulb = "<circle cy='-{width / 2}' r='13' stroke='{night}' stroke-width='5'/>"
+  light = reel.styled("fill", lights, bulb)
   [door.heading, door.heading + pi]
     .map(angle => {
       parts = named("leaf", leaf) + post + named("light", light)
-      "<g transform='rotate({degrees(angle)}) translate(0,-60)'>{parts}</g>"
+      "<g transform='rotate({degrees(angle)}) translate(0,-{doorway})'>{parts}</g>"
     })
     .join("")
 }
@@ -148,11 +154,27 @@ fn shaft(track: Track, lift: Lift) -> Text {
   from = track.points[lift.boarding]
   along = track.points[lift.landing].vector() - from.vector()
   length = along.length() * 100 / F64(track.diameter)
+
+  // The inside of its wall just fits the car.
+  wall = 8
+  half = sprite_size(car_half_width) + wall / 2
+  size = "width='{(length + F64(2 * half)).to_fixed(0)}' height='{2 * half}'"
   placed(track, from, """
     <g transform='rotate({degrees(angle_of(along))})'>
-    <rect x='-76' y='-76' width='{(length + 152).to_fixed(0)}' height='152' rx='26' fill='#0c0e1c' stroke='{curb}' stroke-width='8'/>
+    <rect x='-{half}' y='-{half}' {size} rx='{sprite_size(corner_radius)}' fill='#0c0e1c' stroke='{curb}' stroke-width='{wall}'/>
     <path d='M0-36h{length.to_fixed(0)}M0 36h{length.to_fixed(0)}' stroke='{brass}' stroke-width='7' opacity='.55'/></g>
     """)
+}
+
+fn car_sprite() -> Text {
+  // Half of the rim lies outside the rectangle, and brings the car up to its full size.
+  rim = 12
+  half = sprite_size(car_half_width) - rim / 2
+  corner = sprite_size(corner_radius) - rim / 2
+  """
+    <rect x='-{half}' y='-{half}' width='{2 * half}' height='{2 * half}' rx='{corner}' fill='#4a4030' stroke='{brass}' stroke-width='{rim}'/>
+    <path d='M-34-34L34 34M34-34L-34 34' stroke='{brass}' stroke-width='6' opacity='.5'/>
+    """
 }
 
 fn moving_car(lift: Lift, animation: Animation, reel: Reel) -> Text {
@@ -160,7 +182,7 @@ fn moving_car(lift: Lift, animation: Animation, reel: Reel) -> Text {
 
   track = animation.track
   along = track.points[lift.landing].vector() - track.points[lift.boarding].vector()
-  car = scaled(track, "<g transform='rotate({degrees(angle_of(along))})'>{lift_car}</g>")
+  car = scaled(track, "<g transform='rotate({degrees(angle_of(along))})'>{car_sprite()}</g>")
   positions = reel.frames.map(frame => coordinates(track.points[lift.car_in(animation, frame)]))
   "<g class='car'>{reel.moved(:translate, positions, car)}</g>\n"
 }
@@ -168,10 +190,10 @@ fn moving_car(lift: Lift, animation: Animation, reel: Reel) -> Text {
 fn turnstile_sprite(stile: Turnstile, animation: Animation, reel: Reel) -> Text {
   proved require animation.track.holds.has(stile.hold)
 
-  tip = (turnstile.arm_length * 100 - 6).to_fixed(0)  // The round cap adds the other 6.
+  tip = sprite_size(turnstile.arm_length) - 6  // The round cap adds the other 6.
   arms = [0, 120, 240].map(angle => "<path d='M0 0v{tip}' transform='rotate({angle})'/>").join("")
   turns = reel.frames.map(frame => degrees(-stile.turn_in(animation, frame)))
-  offset = (turnstile.hub_offset * 100).to_fixed(0)
+  offset = sprite_size(turnstile.hub_offset)
   """
     <g transform='rotate({degrees(angle_of(stile.ahead))}) translate(0,-{offset})'>
     <circle r='{tip}' fill='{chalk}' fill-opacity='.16' stroke='{curb}' stroke-width='5'/>
