@@ -4,6 +4,7 @@
 // A stage's delay is the sum of the pauses before it. The search doesn't try pauses one frame at a
 // time. It keeps the tightest known limit between every two delays, takes the earliest delays that
 // those limits allow, and then branches on a choice that they break.
+import ./budget { Budget }
 import ./track { delay }
 
 // Stage `to` is delayed by at most `most` frames more than stage `from`.
@@ -29,18 +30,6 @@ pub spec fn keeps_all(pauses: [Size], choices: [Choice]) -> Bool {
 
 pub spec fn fits(pauses: [Size], longest: [Size]) -> Bool {
   pauses.size == longest.size and every k in 0..pauses.size { pauses[k] <= longest[k] }
-}
-
-// How much more work may be done, or none for no limit. Work is counted and not timed, so that
-// every run gives the same picture. Tightening or copying a row of the bounds costs 1 an entry.
-data Budget { left: Int?, has_run_out: Bool = false }
-
-// What it costs to test a choice against the bounds, and to see whether a row needs tightening.
-const work_per_choice = 16
-const work_per_row = 4
-
-fn Budget.spend(edit self, work: Int) {
-  if @left is some(left) { @left = left - work }
 }
 
 // `most[from][to]` is the tightest limit that follows from all those added so far.
@@ -122,8 +111,7 @@ fn Bounds.columns_tightened_by(self, limit: Limit) -> (Size, Size) {
   (first, end)
 }
 
-// Returns the work that it took.
-fn Bounds.add(edit self, limit: Limit) -> Int {
+fn Bounds.add(edit self, limit: Limit, edit budget: Budget) {
   proved require @has_room_for(limit)
   claim every pauses: List<Size> {
     @admits(pauses) == ((old self).admits(pauses) and limit.is_kept(pauses))
@@ -131,7 +119,7 @@ fn Bounds.add(edit self, limit: Limit) -> Int {
 
   (first, end) = @columns_tightened_by(limit)
   onward = copy @most[limit.to][first..end]
-  var work = work_per_row * @most.size
+  var tightened_rows = 0
   for from, edit row in @most {
     invariant every done in 0..from { is_row_with(@most[done], old @most, done, limit) }
     invariant every rest in from..@most.size { @most[rest] == (old @most)[rest] }
@@ -139,12 +127,16 @@ fn Bounds.add(edit self, limit: Limit) -> Int {
     through = row[limit.from] + limit.most
     if through >= row[limit.to] { continue }
     tighten(edit row[first..end], through, onward)
-    work += row.size
+    tightened_rows += 1
   }
+
+  // A row is paid for in full, though only some of its columns were touched. The cost only has to
+  // bound the time, and a closer count would move the point at which trimming stops.
+  budget.spend(:test_row, @most.size)
+  budget.spend(:write_entry, tightened_rows * @most.size)
 
   // One pass is enough, since no tightest way goes through the new limit twice.
   proof adding_keeps_tight(old @most, @most, limit)
-  work
 }
 
 // Each entry is the old one, or the way through the new limit if that's tighter.
@@ -186,7 +178,7 @@ fn Bounds.earliest_pauses(self) -> List<Size> {
 // `dead_ends` counts how often both sides of each choice have failed. Branching on the worst
 // choices first keeps a hopeless knot from being tried again for every way through the rest of the
 // route.
-type Search { choices: [Choice], dead_ends: List<Int>, budget: Budget }
+type Search { choices: [Choice], dead_ends: List<Int> }
 
 spec fn keeps_open(pauses: [Size], choices: [Choice], open: [Size]) -> Bool {
   every index in open { index < choices.size and choices[index].is_kept(pauses) }
@@ -194,7 +186,7 @@ spec fn keeps_open(pauses: [Size], choices: [Choice], open: [Size]) -> Bool {
 
 // Takes the remaining side of every open choice that has only one. Returns the choices that are
 // still open, or none if one of them has no side left.
-fn Search.settle(edit self, edit bounds: Bounds, open: [Size]) -> List<Size>? {
+fn Search.settle(self, edit bounds: Bounds, open: [Size], edit budget: Budget) -> List<Size>? {
   claim every pauses: List<Size> {
     if (old bounds).admits(pauses) and keeps_all(pauses, @choices) {
       result is not none and bounds.admits(pauses)
@@ -225,7 +217,7 @@ fn Search.settle(edit self, edit bounds: Bounds, open: [Size]) -> List<Size>? {
     }
 
     var still_open = List<Size>(), has_tightened = false
-    @budget.spend(work_per_choice * pending.size)
+    budget.spend(:test_choice, pending.size)
     spec before = bounds
     for at, index in pending {
       invariant every pauses: List<Size> {
@@ -245,7 +237,7 @@ fn Search.settle(edit self, edit bounds: Bounds, open: [Size]) -> List<Size>? {
       if bounds.allows(first) and bounds.allows(second) {
         still_open.push(index)
       } else if bounds.allows(first) or bounds.allows(second) {
-        @budget.spend(bounds.add(if bounds.allows(first) { first } else { second }))
+        bounds.add(if bounds.allows(first) { first } else { second }, edit budget)
         has_tightened = true
       } else {
         return none
@@ -266,13 +258,17 @@ fn Search.worst_broken(self, bounds: Bounds, open: [Size]) -> Size? {
   broken.max_by(index => @dead_ends[index])
 }
 
-fn Search.explore(edit self, take bounds: Bounds, open: [Size]) -> List<Size>? {
+fn Search.explore(
+  edit self,
+  take bounds: Bounds,
+  open: [Size],
+  edit budget: Budget,
+) -> List<Size>? {
   claim @choices == old @choices
-  claim if (old @budget).left is none { @budget == old @budget }
-  claim if (old @budget).has_run_out { @budget.has_run_out }
+  claim if old budget is :unlimited | :run_out { budget == old budget }
   claim every pauses: List<Size> {
     if (old bounds).admits(pauses) and keeps_all(pauses, @choices) {
-      result is not none or @budget.has_run_out
+      result is not none or budget is :run_out
     }
   }
 
@@ -280,43 +276,37 @@ fn Search.explore(edit self, take bounds: Bounds, open: [Size]) -> List<Size>? {
     (old bounds).admits(found) and keeps_open(found, @choices, open)
   }
 
-  if @budget.left is some(left) and left <= 0 {
-    @budget.has_run_out = true
-    return none
-  }
-
-  still_open = try @settle(edit bounds, open)
+  if not budget.ask_for_more() { return none }
+  still_open = try @settle(edit bounds, open, edit budget)
   index = @worst_broken(bounds, still_open) else return bounds.earliest_pauses()
   Choice { first, second } = @choices[index]
 
   // The side that needs less waiting is tried first.
   is_first_cheaper = bounds.excess(first) <= bounds.excess(second)
   var cheaper = copy bounds
-  @budget.spend(bounds.most.size * bounds.most.size)
-  @budget.spend(cheaper.add(if is_first_cheaper { first } else { second }))
-  if @explore(cheaper, still_open) is some(pauses) { return pauses }
+  budget.spend(:write_entry, bounds.most.size * bounds.most.size)
+  cheaper.add(if is_first_cheaper { first } else { second }, edit budget)
+  if @explore(cheaper, still_open, edit budget) is some(pauses) { return pauses }
 
-  @budget.spend(bounds.add(if is_first_cheaper { second } else { first }))
-  if @explore(bounds, still_open) is some(pauses) { return pauses }
+  bounds.add(if is_first_cheaper { second } else { first }, edit budget)
+  if @explore(bounds, still_open, edit budget) is some(pauses) { return pauses }
 
   @dead_ends[index] += 1
   none
 }
 
-fn find_within(edit budget: Budget, longest: [Size], choices: [Choice]) -> List<Size>? {
-  claim if (old budget).left is none { budget == old budget }
+fn find_within(longest: [Size], choices: [Choice], edit budget: Budget) -> List<Size>? {
+  claim if old budget is :unlimited { budget is :unlimited }
   claim every pauses: List<Size> {
     if fits(pauses, longest) and keeps_all(pauses, choices) {
-      result is not none or budget.has_run_out
+      result is not none or budget is :run_out
     }
   }
 
   claim if result is some(found) { fits(found, longest) and keeps_all(found, choices) }
 
-  var search = Search { choices, dead_ends: List.filled(choices.size, 0), budget }
-  found = search.explore(Bounds.new(longest), List.filled_by(choices.size, index => index))
-  budget = search.budget
-  found
+  var search = Search { choices, dead_ends: List.filled(choices.size, 0) }
+  search.explore(Bounds.new(longest), List.filled_by(choices.size, index => index), edit budget)
 }
 
 // Returns a pause for each wait, up to its `longest`, or none if no such pauses satisfy the
@@ -328,8 +318,8 @@ pub fn find_pauses(longest: [Size], choices: [Choice]) -> List<Size>? {
 
   claim if result is some(found) { fits(found, longest) and keeps_all(found, choices) }
 
-  var unlimited = Budget { left: none }
-  find_within(edit unlimited, longest, choices)
+  var budget = Budget.unlimited
+  find_within(longest, choices, edit budget)
 }
 
 // The side of a choice that these pauses take.
@@ -343,7 +333,7 @@ fn Choice.taken_by(self, pauses: [Size]) -> Limit {
 
 // Returns the pauses with the earliest delays that keep some limits, which mustn't contradict each
 // other. There's nothing to choose, and a search would keep a copy of the bounds for each limit.
-fn earliest_keeping(edit budget: Budget, longest: [Size], limits: [Limit]) -> List<Size> {
+fn earliest_keeping(longest: [Size], limits: [Limit], edit budget: Budget) -> List<Size> {
   claim fits(result, longest) and every limit in limits { limit.is_kept(result) }
 
   var bounds = Bounds.new(longest), open = copy limits
@@ -355,7 +345,8 @@ fn earliest_keeping(edit budget: Budget, longest: [Size], limits: [Limit]) -> Li
     }
 
     if not bounds.allows(worst) { panic("some pauses keep all the limits") }
-    budget.spend(bounds.add(worst) + work_per_choice * open.size)
+    bounds.add(worst, edit budget)
+    budget.spend(:test_choice, open.size)
     open.retain(limit => not bounds.implies(limit))
   }
 
@@ -375,13 +366,13 @@ pub fn trim(longest: [Size], choices: [Choice], found: [Size], most_work: Size) 
     if fits(pauses, result.pauses) and keeps_all(pauses, choices) { pauses == result.pauses }
   }
 
-  var best = copy found, budget = Budget { left: most_work }
+  var best = copy found, budget = Budget.left(most_work)
   loop {
     less_in_all = Choice.only(Limit { from: 0, to: best.size, most: best.sum() - 1 })
-    shorter = find_within(edit budget, best, choices + [less_in_all])
-      else return Plan { pauses: best, may_be_needless: budget.has_run_out }
+    shorter = find_within(best, choices + [less_in_all], edit budget)
+      else return Plan { pauses: best, may_be_needless: budget is :run_out }
 
     // With the full limits again, so that each pause is as late as it can be for those sides.
-    best = earliest_keeping(edit budget, longest, choices.map(choice => choice.taken_by(shorter)))
+    best = earliest_keeping(longest, choices.map(choice => choice.taken_by(shorter)), edit budget)
   }
 }
