@@ -5,8 +5,8 @@ import ./crossings { Crossing, find_crossings, has_every_overlap, passes_all, pa
 import ./search { Choice, Limit, Plan, find_pauses, fits, keeps_all, trim }
 import ./track { Hold, Track, Wait, busy_frames, is_journey, same_waits_are_equal }
 
-// A second or two of trimming, in the search's units. Changing it, or what the search counts,
-// changes the pauses of any route that runs out.
+// A second or two of trimming, at the costs in budget.stet. Changing it changes the pauses of any
+// route that runs out.
 const most_trim_work = 8_000_000_000
 
 // The pauses inside a machine have to fit in the part of the loop that it has to spare.
@@ -34,18 +34,20 @@ spec fn has_none_to_spare(track: Track, loop_frames: LoopFrames, pauses: [Size])
   }
 }
 
-// The pauses are trimmed for up to `trim_work`, or not at all if that's none.
+// Whether to trim the pauses that the search finds first, and for how much work at most.
+type Trimming = skip | up_to(Size)
+
 fn pauses_for(
   track: Track,
   crossings: [Crossing],
   loop_frames: LoopFrames,
-  trim_work: Size?,
+  trimming: Trimming,
 ) -> Plan? {
   proved require every crossing in crossings { crossing.is_on(track) }
   proved require has_every_overlap(track, crossings)
   claim if result is some(found) { keeps_the_rules(track, loop_frames, found.pauses) }
-  claim if trim_work is not none and result is some(found) {
-    found.may_be_needless or has_none_to_spare(track, loop_frames, found.pauses)
+  claim if trimming is not :skip and result is some(found) {
+    found.may_pause_needlessly or has_none_to_spare(track, loop_frames, found.pauses)
   }
 
   claim every working: Animation {
@@ -83,7 +85,7 @@ fn pauses_for(
   }
 
   var found = Plan { pauses: try find_pauses(longest, choices) }
-  if trim_work is some(most_work) { found = trim(longest, choices, found.pauses, most_work) }
+  if trimming is :up_to(most_work) { found = trim(longest, choices, found.pauses, most_work) }
   prove every journey: List<Size> {
     if is_journey(track, found.pauses, journey) { is_clear(track, journey, loop_frames) }
   } by {
@@ -97,12 +99,12 @@ fn animate(
   track: Track,
   crossings: [Crossing],
   loop_frames: LoopFrames,
-  trim_work: Size?,
+  trimming: Trimming,
 ) -> Animation? {
   proved require every crossing in crossings { crossing.is_on(track) }
   proved require has_every_overlap(track, crossings)
   claim if result is some(made) { made.track == track and made.loop_frames == loop_frames }
-  claim if trim_work is not none and result is some(made) {
+  claim if trimming is not :skip and result is some(made) {
     made.may_pause_needlessly or has_none_to_spare(track, loop_frames, made.pauses)
   }
 
@@ -110,8 +112,8 @@ fn animate(
     if working.track == track and working.loop_frames == loop_frames { result is not none }
   }
 
-  plan = try pauses_for(track, crossings, loop_frames, trim_work)
-  checked = Animation.of(track, loop_frames, plan.pauses, plan.may_be_needless)
+  plan = try pauses_for(track, crossings, loop_frames, trimming)
+  checked = Animation.of(track, loop_frames, plan.pauses, plan.may_pause_needlessly)
 
   // The search's pauses always pass the check, so no route reaches this panic.
   prove checked is not none
@@ -154,12 +156,14 @@ pub fn fold(
     }
 
     // Her own waits aren't trimmed, so that a route keeps the picture that it's always had.
-    if animate(track, crossings, loop_frames, trim_work: none) is some(unhelped) { return unhelped }
+    if animate(track, crossings, loop_frames, trimming: :skip) is some(unhelped) { return unhelped }
 
     if not automatic.is_empty() {
       // These take seconds to find on a very long route, so that's left until they're needed.
       if loop_frames == shortest { helped_crossings = find_crossings(helped) }
-      if animate(helped, helped_crossings, loop_frames, trim_work) is some(made) { return made }
+      if animate(helped, helped_crossings, loop_frames, :up_to(trim_work)) is some(made) {
+        return made
+      }
     }
 
     loop_frames += beat_frames

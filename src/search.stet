@@ -353,8 +353,8 @@ fn earliest_keeping(longest: [Size], limits: [Limit], edit budget: Budget) -> Li
   bounds.earliest_pauses()
 }
 
-// `may_be_needless` says that trimming the pauses was stopped before it was done.
-pub data Plan { pauses: List<Size>, may_be_needless: Bool = false }
+// `may_pause_needlessly` says that trimming the pauses was stopped before it was done.
+pub data Plan { pauses: List<Size>, may_pause_needlessly: Bool = false }
 
 // The side that needs less waiting at one choice may need much more at the next, so the first
 // pauses that are found can have some to spare. Returns pauses that can't be cut without
@@ -362,7 +362,7 @@ pub data Plan { pauses: List<Size>, may_be_needless: Bool = false }
 pub fn trim(longest: [Size], choices: [Choice], found: [Size], most_work: Size) -> Plan {
   proved require fits(found, longest) and keeps_all(found, choices)
   claim fits(result.pauses, longest) and keeps_all(result.pauses, choices)
-  claim result.may_be_needless or every pauses: List<Size> {
+  claim result.may_pause_needlessly or every pauses: List<Size> {
     if fits(pauses, result.pauses) and keeps_all(pauses, choices) { pauses == result.pauses }
   }
 
@@ -370,7 +370,7 @@ pub fn trim(longest: [Size], choices: [Choice], found: [Size], most_work: Size) 
   loop {
     less_in_all = Choice.only(Limit { from: 0, to: best.size, most: best.sum() - 1 })
     shorter = find_within(best, choices + [less_in_all], edit budget)
-      else return Plan { pauses: best, may_be_needless: budget is :run_out }
+      else return Plan { pauses: best, may_pause_needlessly: budget is :run_out }
 
     // With the full limits again, so that each pause is as late as it can be for those sides.
     best = earliest_keeping(longest, choices.map(choice => choice.taken_by(shorter)), edit budget)

@@ -64,5 +64,5 @@ test "trims pauses that can only be cut together, and takes what's left late" {
   choices = [outside(0, 1, 0, 5), outside(0, 3, -1, 2), outside(0, 3, 2, 9)]
   expect trim([9, 9, 9], choices, [5, 4, 0], most_work: 10_000) == Plan { pauses: [0, 0, 2] }
   expect trim([9, 9, 9], choices, [5, 4, 0], most_work: 0)
-    == Plan { pauses: [5, 4, 0], may_be_needless: true }
+    == Plan { pauses: [5, 4, 0], may_pause_needlessly: true }
 }
