@@ -265,7 +265,8 @@ fn Search.explore(
   edit budget: Budget,
 ) -> List<Size>? {
   claim @choices == old @choices
-  claim if old budget is :unlimited | :run_out { budget == old budget }
+  claim if old budget is :unlimited { budget is :unlimited }
+  claim if old budget is :run_out { budget is :run_out }
   claim every pauses: List<Size> {
     if (old bounds).admits(pauses) and keeps_all(pauses, @choices) {
       result is not none or budget is :run_out
