@@ -8,6 +8,7 @@ import ./picture
 import ./reel { Reel }
 import ./report
 import ./route { Mistake }
+import ./source { Source }
 
 // Folds one long journey into a short seamless loop, and writes it as an animated SVG.
 data Options {
@@ -20,27 +21,18 @@ Options is cli.Cli {
   route as "ROUTE", out as "-o --out FILE", frame as "--frame N"
 }
 
-// The ways that a run can fail, apart from a mistake in the route. Each holds its message.
-type Failure = bad_input(Text) | write_failed(Text)
+// The ways that a run can fail, apart from a mistake in the route.
+type Failure = read_failed(Text) | would_overwrite | write_failed(Text)
 
-// Reads the route from a file or standard input, unless it's the file that the picture replaces.
+// Reads the route, unless it's in the file that the picture would replace.
 fn read_route(options: Options) -> List<u8> {
-  overwrite = Failure.bad_input("--out would overwrite the route")
   replaced = replaced_file(options)
-  path = options.route.path()
-  named = if path is some(input) { io.stat(input) } else { none }
-  redirected = if path is none { io.open_stdin() } else { none }
-  source = if redirected is some(file) { file.stat() } else { named }
-  if source is some(input) and replaced is some(out) and input.is_same_file(out) { fail overwrite }
-
-  bytes = if redirected is some(file) {
-    file.read_all()
-  } else {
-    io.reader_or_stdin(path).read_all()
-  }
+  input = Source.open(options.route.path())
+  if replaced is some(out) and input.is_same_file(out) { fail Failure.would_overwrite }
 
   // A pipe doesn't say which file it came from, so only the bytes can tell.
-  if named?.kind != :file and out_holds(options, bytes) { fail overwrite }
+  bytes = input.read_all()
+  if not input.is_named_file() and out_holds(options, bytes) { fail Failure.would_overwrite }
   bytes
 }
 
@@ -59,7 +51,7 @@ fn out_holds(options: Options, bytes: [u8]) -> Bool {
 }
 
 fn run(options: Options) {
-  bytes = read_route(options) catch io.Error(e) { fail Failure.bad_input("{e}") }
+  bytes = read_route(options) catch io.Error(e) { fail Failure.read_failed("{e}") }
 
   text = bytes.utf8() else fail Mistake { line: none, message: "the route isn't UTF-8" }
   laid_out = layout.lay_out(route.parse(text))
@@ -95,7 +87,8 @@ fn main() -> u8 {
     return match e {
       Mistake { line: some(line), message } => report_error(1, "line {line}: {message}")
       Mistake { line: none, message } => report_error(1, message)
-      Failure(:bad_input(message)) => report_error(2, message)
+      Failure(:read_failed(message)) => report_error(2, message)
+      Failure(:would_overwrite) => report_error(2, "--out would overwrite the route")
       Failure(:write_failed(message)) => report_error(3, message)
     }
   }
