@@ -2,6 +2,7 @@
 // pauses keep all the copies apart.
 import ./animation { Animation, LoopFrames, is_clear, keeps_the_rules }
 import ./crossings { Crossing, find_crossings, has_every_overlap, passes_all, passing_is_enough }
+import ./layout { Layout }
 import ./search { Choice, Limit, Plan, find_pauses, fits, keeps_all, trim }
 import ./track { Hold, Track, Wait, busy_frames, is_journey, same_waits_are_equal }
 
@@ -168,4 +169,17 @@ pub fn fold(
 
     loop_frames += beat_frames
   }
+}
+
+// Folds a route as its own settings ask.
+pub fn fold_layout(layout: Layout) -> Animation {
+  claim result.is_best_for(
+    layout.track,
+    layout.automatic_waits,
+    layout.settings.loop_frames,
+    layout.settings.beat_frames(),
+  )
+
+  settings = layout.settings
+  fold(layout.track, settings.loop_frames, layout.automatic_waits, settings.beat_frames())
 }

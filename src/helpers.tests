@@ -6,14 +6,7 @@ import ./route
 
 pub fn fold_route(text: Str) -> (Layout, Animation) {
   laid_out = layout.lay_out(route.parse(text))
-  settings = laid_out.settings
-  animation = fold.fold(
-    laid_out.track,
-    settings.loop_frames,
-    laid_out.automatic_waits,
-    settings.beat_frames(),
-  )
-  (laid_out, animation)
+  (laid_out, fold.fold_layout(laid_out))
 }
 
 // A route that often crosses itself, with waits of both kinds and a few machines.

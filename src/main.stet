@@ -55,17 +55,11 @@ fn run(options: Options) {
 
   text = bytes.utf8() else fail Mistake { line: none, message: "the route isn't UTF-8" }
   laid_out = layout.lay_out(route.parse(text))
-  settings = laid_out.settings
-  animation = fold.fold(
-    laid_out.track,
-    settings.loop_frames,
-    laid_out.automatic_waits,
-    settings.beat_frames(),
-  )
+  animation = fold.fold_layout(laid_out)
   reel = if options.frame is some(frame) {
     Reel.still(frame)
   } else {
-    Reel.looping(animation.loop_frames, settings.fps)
+    Reel.looping(animation.loop_frames, laid_out.settings.fps)
   }
 
   svg = picture.draw(laid_out, animation, reel)

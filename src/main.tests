@@ -330,13 +330,7 @@ table Extreme | setting: Str {
 }
 
 fn check_still(laid_out: layout.Layout) {
-  settings = laid_out.settings
-  animation = fold.fold(
-    laid_out.track,
-    settings.loop_frames,
-    laid_out.automatic_waits,
-    settings.beat_frames(),
-  )
+  animation = fold.fold_layout(laid_out)
   svg = picture.draw(laid_out, animation, Reel.still(3))
   expect svg.ends_with("</svg>\n") and not svg.contains("NaN") and not svg.contains("inf")
   expect report.describe(laid_out, animation).starts_with("Loop: ")
