@@ -78,6 +78,8 @@ fn Layout.follow(edit self, way: Way, arc: Arc, line: Int) -> Leg {
 }
 
 fn Layout.add_hold(edit self, hold: Hold, line: Int) {
+  require hold.last < @track.points.size
+
   @track.holds.push(hold)
   @hold_lines.push(line)
 }
