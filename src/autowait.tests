@@ -1,10 +1,10 @@
 import random
 import ./geometry { Length, Point }
-import ./helpers
 import ./layout
 import ./route
+import ./samples { crossroads, crossroads_with, scribble }
 
-// A slow model, from the ticket's words. It looks along the journey each way from a spot.
+// A slow model of README.md's rule for a crossing. It looks along the journey each way from a spot.
 fn model_is_on_crossing(track: Track, place: Size) -> Bool {
   here = track.points[place].vector()
   size = F64(track.diameter)
@@ -81,46 +81,46 @@ fn waits_in(text: Str) -> List<(Int, Int, Int)> {
   })
 }
 
-// From 0 0, these steps come round to cross the first at 100 0.
-const round = "walk 200 0\nwalk 200 100\nwalk 100 100"
-const over = "walk 100 -100"
-
 test "a wait goes just short of a crossing on each pass, with the limit of its own step" {
-  expect waits_in("autowait 30\nstart 0 0\n{round}\n{over}") == [(68, 0, 30), (100, 32, 30)]
-  expect waits_in("start 0 0\nautowait 3\n{round}\nautowait 7\n{over}")
+  expect waits_in("autowait 30\n{crossroads}") == [(68, 0, 30), (100, 32, 30)]
+  expect waits_in(crossroads_with(start: "start 0 0\nautowait 3", approach: "autowait 7"))
     == [(68, 0, 3), (100, 32, 7)]
 }
 
 test "a route that isn't covered, or that never comes back, has none" {
-  expect waits_in("start 0 0\n{round}\n{over}\nautowait 9") == []
-  expect waits_in("autowait 9\nautowait 0\nstart 0 0\n{round}\n{over}") == []
-  expect waits_in("autowait 9\nstart 0 0\n{round}") == []
+  expect waits_in("{crossroads}autowait 9") == []
+  expect waits_in("autowait 9\nautowait 0\n{crossroads}") == []
+  expect waits_in("autowait 9\nstart 0 0\nwalk 200 0\nwalk 200 100\nwalk 100 100") == []
 }
 
 test "a wait goes back to the last step that's covered, and runs that lead there share it" {
-  expect waits_in("start 0 0\nautowait 9\nwalk 20 0\nautowait 0\n{round}\n{over}") == [(20, 0, 9)]
+  text = crossroads_with(start: "start 0 0\nautowait 9\nwalk 20 0\nautowait 0")
+  expect waits_in(text) == [(20, 0, 9)]
 }
 
 test "the start is never free" {
-  expect waits_in("autowait 9\nstart 68 0\n{round}\n{over}") == [(100, 32, 9)]
-  expect waits_in("autowait 9\nstart 64 0\n{round}\n{over}") == [(68, 0, 9), (100, 32, 9)]
+  expect waits_in(crossroads_with(start: "autowait 9\nstart 68 0")) == [(100, 32, 9)]
+  expect waits_in(crossroads_with(start: "autowait 9\nstart 64 0")) == [(68, 0, 9), (100, 32, 9)]
 }
 
 test "a wait of her own takes the place of an automatic one, but only on the same spot" {
-  before = "autowait 30\nstart 0 0\n{round}"
-  expect waits_in("{before}\nwalk 100 32\nwait 8\n{over}") == [(68, 0, 30)]
-  expect waits_in("{before}\nwalk 100 {each(28, 36)}\nwait 8\n{over}")
-    == [(68, 0, 30), (100, 32, 30)]
+  on_the_spot = crossroads_with(approach: "walk 100 32\nwait 8")
+  expect waits_in("autowait 30\n{on_the_spot}") == [(68, 0, 30)]
+
+  beside_it = crossroads_with(approach: "walk 100 {each(28, 36)}\nwait 8")
+  expect waits_in("autowait 30\n{beside_it}") == [(68, 0, 30), (100, 32, 30)]
 }
 
 test "a wait keeps out of each machine's reach" {
   before = "autowait 9\nstart 0 0\nwalk 200 0\nwalk 200 140\nwalk 100 140"
+  over = "walk 100 -100"
   expect waits_in("{before}\nwalk 100 100\ndoor 100 -20\n{over}")[1] == (100, 72, 9)
   expect waits_in("{before}\nlift 100 44\n{over}")[1] == (132, 140, 9)
   expect waits_in("{before}\nwalk 100 100\nturnstile 100 20\n{over}")[1] == (100, 94, 9)
 }
 
-// A slow model, from the ticket's words. It reads the autowait lines from the route's own text.
+// A slow model of README.md's rules for where automatic waits go. It reads the autowait lines from
+// the route's own text.
 fn model_waits(text: Str, laid_out: layout.Layout) -> List<Wait> {
   track = laid_out.track
   var covering = List<Size>(), limit: Size = 0
@@ -156,7 +156,7 @@ fn model_waits(text: Str, laid_out: layout.Layout) -> List<Wait> {
 test "the waits are those of a slow model" {
   var waits = 0, with_machines = 0
   for seed in 0..1500 {
-    text = helpers.scribble(u64(seed))
+    text = scribble(u64(seed))
     laid_out = layout.lay_out(route.parse(text)) catch _ { continue }
     expect (text, laid_out.automatic_waits) == (text, model_waits(text, laid_out))
     waits += laid_out.automatic_waits.size

@@ -1,6 +1,7 @@
 import random
 import ./geometry { Point }
 import ./helpers
+import ./samples { crossroads, crossroads_with, scribble }
 import ./track { Hold, Wait }
 
 // A slow model, from the spec's words: send in copies, and look at every frame.
@@ -81,16 +82,11 @@ fn loop_and_pauses(text: Str) -> (Int, List<Size>) {
   (folded.loop_frames, folded.pauses)
 }
 
-// The route crosses itself at right angles, 100 frames later.
-fn crossroads(wait: Str) -> Text {
-  "start 0 0\nwalk 200 0\nwalk 200 100\n{wait}\nwalk 100 100\nwalk 100 -100"
-}
-
 test "a crossing is settled by a pause if that's permitted, and else by a longer loop" {
-  expect loop_and_pauses(crossroads("wait 9")) == (50, [9])
-  expect loop_and_pauses(crossroads("wait 100000")) == (50, [9])
-  expect loop_and_pauses(crossroads("wait 8")) == (55, [0])
-  expect loop_and_pauses(crossroads("")) == (55, [])
+  expect loop_and_pauses(crossroads_with(corner: "wait 9")) == (50, [9])
+  expect loop_and_pauses(crossroads_with(corner: "wait 100000")) == (50, [9])
+  expect loop_and_pauses(crossroads_with(corner: "wait 8")) == (55, [0])
+  expect loop_and_pauses(crossroads) == (55, [])
 }
 
 test "copies on a straight road follow each other no closer than touching" {
@@ -200,7 +196,7 @@ const wasteful: List<Int> = [
 test "no pause is needless when automatic ones are taken" {
   var helped = 0
   for seed in wasteful + List.filled_by(1000, seed => seed) {
-    (laid_out, folded) = helpers.fold_route(helpers.scribble(u64(seed))) catch _ { continue }
+    (laid_out, folded) = helpers.fold_route(scribble(u64(seed))) catch _ { continue }
     if folded.track == laid_out.track { continue }
     expect not folded.may_pause_needlessly
     check_nothing_to_spare(folded)
@@ -211,7 +207,7 @@ test "no pause is needless when automatic ones are taken" {
 }
 
 test "wherever trimming is stopped, the loop is the same, the pauses work, and it's admitted" {
-  laid_out = helpers.fold_route(helpers.scribble(u64(each(wasteful)))).0
+  laid_out = helpers.fold_route(scribble(u64(each(wasteful)))).0
   (track, asked) = (laid_out.track, laid_out.settings.loop_frames)
   trimmed = fold(track, asked, laid_out.automatic_waits)
   var trim_work: Size = 0
@@ -232,7 +228,7 @@ test "wherever trimming is stopped, the loop is the same, the pauses work, and i
 test "trimming takes exactly this much work" {
   least_work = [10_408, 3001, 2295, 6889, 1490, 5591, 715, 2014, 975, 7065, 2291]
   for at, seed in wasteful {
-    laid_out = helpers.fold_route(helpers.scribble(u64(seed))).0
+    laid_out = helpers.fold_route(scribble(u64(seed))).0
     (track, asked) = (laid_out.track, laid_out.settings.loop_frames)
     for trim_work in [least_work[at] - 1, least_work[at]] {
       folded = fold(track, asked, laid_out.automatic_waits, trim_work: trim_work)

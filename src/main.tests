@@ -1,14 +1,13 @@
 // These tests run the real main on a simulated machine.
-import random
 import server/scenarios { CommandResult, read_file, run_command, write_file }
 import ./audience
-import ./helpers
 import ./player
-
-const crossroads = "start 0 0\nwalk 200 0\nwalk 200 100\nwait 9\nwalk 100 100\nwalk 100 -100\n"
+import ./samples {
+  crossroads, crossroads_with, crossroads_with_wait, huddle, random_route, scribble,
+}
 
 fn with_tool(scene: fn()) {
-  scenarios.run(main, autostart: false, files: [("in", crossroads)], scene)
+  scenarios.run(main, autostart: false, files: [("in", crossroads_with_wait)], scene)
 }
 
 fn refusal(exit_code: u8, message: Str) -> CommandResult {
@@ -21,7 +20,7 @@ test "prints or saves the same SVG, from a file or from standard input" with sce
     expect printed.exit_code == 0
     expect printed.stdout.starts_with("<svg ") and printed.stdout.contains("dur='2s'")
     expect printed.stderr.starts_with("Loop: 50 frames (2.00 s), as asked\n")
-    expect run_command("-", input: crossroads) == printed
+    expect run_command("-", input: crossroads_with_wait) == printed
     expect run_command("in -o out.svg") == CommandResult { ..printed, stdout: "" }
     expect read_file("out.svg") == printed.stdout
   })
@@ -82,8 +81,6 @@ test "a still is the same a loop later, and not a frame later" with scenarios {
   })
 }
 
-const no_waits = "start 0 0\nwalk 200 0\nwalk 200 100\nwalk 100 100\nwalk 100 -100\n"
-
 // Saves a route's picture, checks its copies, and returns its loop and its journey's length.
 fn saved_timing(text: Str) -> (Int, F64?, Int) {
   expect run_command("- -o out.svg", input: text).exit_code == 0
@@ -95,22 +92,22 @@ fn saved_timing(text: Str) -> (Int, F64?, Int) {
 
 test "the saved picture has the loop that was found, with no jump at the seam" with scenarios {
   with_tool(() => {
-    expect saved_timing(crossroads) == (50, 2.0, 160)
-    expect saved_timing(no_waits) == (55, 2.2, 151)
+    expect saved_timing(crossroads_with_wait) == (50, 2.0, 160)
+    expect saved_timing(crossroads) == (55, 2.2, 151)
   })
 }
 
 test "the saved picture follows the route's settings" with scenarios {
   with_tool(() => {
-    expect saved_timing("fps 10\nloop 30\n{no_waits}") == (30, 3.0, 61)
-    expect saved_timing("fps 50\nspeed 200\n{no_waits}") == (55, 1.1, 151)
-    expect saved_timing("size 4\n{no_waits}") == (51, 2.04, 151)
+    expect saved_timing("fps 10\nloop 30\n{crossroads}") == (30, 3.0, 61)
+    expect saved_timing("fps 50\nspeed 200\n{crossroads}") == (55, 1.1, 151)
+    expect saved_timing("size 4\n{crossroads}") == (51, 2.04, 151)
   })
 }
 
 test "a still is that frame of the loop, even if the loop was lengthened" with scenarios {
   with_tool(() => {
-    text = "{no_waits}door 200 -100\nturnstile 300 -100\nlift 360 -100"
+    text = "{crossroads}door 200 -100\nturnstile 300 -100\nlift 360 -100"
     looping = player.play(run_command("-", input: text).stdout)
     expect looping.frames == 55
     for frame in [0, 7, 30, 54, 55, 100_000_000_003] {
@@ -143,7 +140,7 @@ test "a file that can't be read exits with 2, and one that can't be written with
 test "the route is never overwritten" with scenarios {
   with_tool(() => {
     expect run_command("in -o ./in") == refusal(2, "--out would overwrite the route")
-    expect read_file("in") == crossroads
+    expect read_file("in") == crossroads_with_wait
   })
 }
 
@@ -260,36 +257,38 @@ fn marks_in(svg: Str) -> List<(F64, F64)> {
   })
 }
 
-const corner = "start 0 0\nwalk 200 0\nwalk 200 100\n"
-
 test "an automatic pause is reported, and only a wait that's used is marked" with scenarios {
   with_tool(() => {
-    expect pauses_and_marks("autowait 30\n{no_waits}")
+    expect pauses_and_marks("autowait 30\n{crossroads}")
       == ("  line 6, near 100 32: 9 frames\n", [(100.0, 32.0)])
-    expect pauses_and_marks("{corner}autowait 9\nwalk 100 100\nautowait 0\nwalk 100 -100\n")
-      == ("  line 5, near 100 100: 9 frames\n", [(100.0, 100.0)])
+
+    one_step = crossroads_with(corner: "autowait 9", approach: "autowait 0")
+    expect pauses_and_marks(one_step) == ("  line 5, near 100 100: 9 frames\n", [(100.0, 100.0)])
   })
 }
 
 test "her own waits come first, and automatic ones make up what they lack" with scenarios {
   with_tool(() => {
-    expect pauses_and_marks("autowait 30\n{crossroads}")
+    expect pauses_and_marks("autowait 30\n{crossroads_with_wait}")
       == ("  line 5: 9 frames\n", [(200.0, 100.0)])
-    expect pauses_and_marks("autowait 4\n{corner}wait 2\nwalk 100 100\nwalk 100 -100\nsize 16\n")
+
+    too_short = crossroads_with(corner: "wait 2")
+    expect pauses_and_marks("autowait 4\n{too_short}size 16\n")
       == ("  line 5: 2 frames\n  line 7, near 100 20: 4 frames\n", [(200.0, 100.0), (100.0, 20.0)])
   })
 }
 
 test "her own wait is marked even if only an automatic one is used" with scenarios {
   with_tool(() => {
-    expect pauses_and_marks("autowait 30\n{no_waits}wait 5\n")
+    expect pauses_and_marks("autowait 30\n{crossroads}wait 5\n")
       == ("  line 6, near 100 32: 9 frames\n", [(100.0, 32.0), (100.0, -100.0)])
   })
 }
 
 test "an automatic pause is taken short of a door or a lift" with scenarios {
   with_tool(() => {
-    expect pauses_and_marks("autowait 12\n{corner}walk 100 100\ndoor 100 -20\nwalk 100 -100\n")
+    with_door = crossroads_with(approach: "door 100 -20")
+    expect pauses_and_marks("autowait 12\n{with_door}")
       == ("  line 6, near 100 72: 9 frames\n", [(100.0, 72.0)])
 
     ride = "walk 200 140\nwalk 100 140\nlift 100 44\nwalk 100 -100\n"
@@ -300,7 +299,7 @@ test "an automatic pause is taken short of a door or a lift" with scenarios {
 
 test "her own wait keeps its limit on an automatic one's spot" with scenarios {
   with_tool(() => {
-    text = "autowait 30\n{corner}walk 100 100\nwalk 100 32\nwait 8\nwalk 100 -100\n"
+    text = "autowait 30\n" + crossroads_with(approach: "walk 100 32\nwait 8")
     expect run_command("-", input: text).stderr
       .starts_with("Loop: 55 frames (2.20 s), since no permitted pauses work in 50 to 54 frames\n")
   })
@@ -361,26 +360,6 @@ test "a bend that swings out for most of an hour is drawn in good time" {
   check_still(laid_out)
 }
 
-// A route of a few steps, with any settings that keep its picture small. The lengths follow the
-// speed, so the traveler may crawl by less than the rounding, or hop by far more than its size.
-fn random_route(seed: u64) -> Text {
-  var rng = random.new(seed)
-  fps = [1, 12, 25, 25, 60][rng.below(5)]
-  span = [5, 30, 200, 200, 3000][rng.below(5)]
-  size = 1 + rng.below(span / 4)
-  speed = max(span * fps / [1, 4, 15, 30, 60][rng.below(5)], 1)
-  var text = "fps {fps}\nsize {size}\nspeed {speed}\nloop {1 + rng.below(40)}\nstart 0 0\n"
-  var x = 0, y = 0
-  for _ in 0..1 + rng.below(6) {
-    if rng.below(2) == 0 { text += "wait {1 + rng.below(30)}\n" }
-    x += rng.below(2 * span + 1) - span
-    y += rng.below(2 * span + 1) - span
-    text += "{route.Way.all[rng.below(route.Way.all.size)].name} {x} {y}\n"
-  }
-
-  text
-}
-
 // Checks a route's picture and its report, or returns none if the route is refused.
 fn checked_show(text: Str) -> audience.Show? {
   printed = run_command("-", input: text)
@@ -422,7 +401,7 @@ test "autowait shortens the loop, or changes nothing at all" with scenarios {
   with_tool(() => {
     var shortened = 0, unchanged = 0
     for seed in 0..400 {
-      text = helpers.scribble(u64(seed))
+      text = scribble(u64(seed))
       printed = run_command("-", input: text)
 
       // Comments keep the line numbers.
@@ -450,17 +429,17 @@ fn check_same_picture(text: Str, other: Str) {
 
 test "a beat gives the picture that asking for the rounded loop would" with scenarios {
   with_tool(() => {
-    expect saved_timing("beat 12\n{no_waits}") == (60, 2.4, 151)
-    check_same_picture("beat 12\n{no_waits}", "loop 60\n{no_waits}")
+    expect saved_timing("beat 12\n{crossroads}") == (60, 2.4, 151)
+    check_same_picture("beat 12\n{crossroads}", "loop 60\n{crossroads}")
     check_same_picture("loop 10\nbeat 4\nstart 0 0\nwalk 80 0", "loop 12\nstart 0 0\nwalk 80 0")
-    check_same_picture("beat 11\n{no_waits}", no_waits)
+    check_same_picture("beat 11\n{crossroads}", crossroads)
   })
 }
 
 test "the pauses are those that the rounded loop needs" with scenarios {
   with_tool(() => {
-    expect pauses_and_marks("beat 12\nautowait 30\n{no_waits}") == ("", [])
-    expect pauses_and_marks("autowait 30\n{no_waits}loop 60\nbeat 50")
+    expect pauses_and_marks("beat 12\nautowait 30\n{crossroads}") == ("", [])
+    expect pauses_and_marks("autowait 30\n{crossroads}loop 60\nbeat 50")
       == ("  line 6, near 100 32: 9 frames\n", [(100.0, 32.0)])
   })
 }
@@ -468,13 +447,13 @@ test "the pauses are those that the rounded loop needs" with scenarios {
 test "a rounded loop in which copies would collide goes on by whole beats" with scenarios {
   with_tool(() => {
     // The route works in 55 frames, but in none from 92 to 108.
-    expect saved_timing("beat 48\n{no_waits}") == (144, 5.76, 151)
-    expect run_command("-", input: "beat 48\n{no_waits}").stderr.starts_with("""
+    expect saved_timing("beat 48\n{crossroads}") == (144, 5.76, 151)
+    expect run_command("-", input: "beat 48\n{crossroads}").stderr.starts_with("""
       Loop: 144 frames (5.76 s), 3 beats of 48 frames
       Journey: 151 frames (6.04 s), with up to 2 copies at once
       """)
-    check_same_picture("beat 100\n{no_waits}", "loop 200\n{no_waits}")
-    expect run_command("-", input: "beat 100\n{no_waits}").stderr
+    check_same_picture("beat 100\n{crossroads}", "loop 200\n{crossroads}")
+    expect run_command("-", input: "beat 100\n{crossroads}").stderr
       .starts_with("Loop: 200 frames (8.00 s), 2 beats of 100 frames\n")
   })
 }
@@ -483,7 +462,7 @@ test "a random route with a beat gets the first whole beats that `loop` can give
   with_tool(() => {
     var drawn = 0, passed_over = 0
     for seed in 0..150 {
-      text = helpers.scribble(u64(seed))
+      text = scribble(u64(seed))
       unrounded = run_command("-", input: text)
       if unrounded.exit_code == 1 { continue }
 
@@ -502,18 +481,6 @@ test "a random route with a beat gets the first whole beats that `loop` can give
 
     expect drawn > 80 and passed_over > 10
   })
-}
-
-// A machine with a few steps before and after it, which all stay close by.
-fn huddle(way: Str, seed: u64) -> Text {
-  var rng = random.new(seed)
-  var text = "size 20\nloop 1\nspeed {[200, 800, 5000][rng.below(3)]}\n"
-  for word in ["start", "walk", way, "walk", "walk"] {
-    if word == "walk" and rng.below(3) == 0 { continue }
-    text += "{word} {rng.below(140)} {rng.below(140)}\n"
-  }
-
-  text
 }
 
 test "a route that crowds round a machine is only drawn if it stays out of it" with scenarios {

@@ -1,6 +1,7 @@
 import ./audience { Show }
 import ./helpers { fold_route }
 import ./route
+import ./samples { crossroads_with_wait }
 
 fn between(text: Str, opening: Str, closing: Str) -> Str {
   rest = text.cut_text(opening).1 else panic("there's no {opening}")
@@ -126,7 +127,7 @@ test "a car is drawn under each copy that rides it, whichever way the shaft runs
 }
 
 test "a copy shuts its eyes just while it pauses" {
-  show = show_of("start 0 0\nwalk 200 0\nwalk 200 100\nwait 9\nwalk 100 100\nwalk 100 -100")
+  show = show_of(crossroads_with_wait)
   var squinting = List<Int>()
   for age, shapes in show.film.sprites_of("traveler").flat_map(sprite => sprite.frames) {
     if shapes is [_disc, eye, ..] and (eye.corners[1] - eye.corners[0]).length() < 1 {

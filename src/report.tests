@@ -1,6 +1,7 @@
 import random
 import ./fold
 import ./helpers { fold_route }
+import ./samples { crossroads, crossroads_with_wait }
 
 fn report_for(text: Str) -> Text {
   (laid_out, animation) = fold_route(text)
@@ -22,15 +23,14 @@ test "times are at the route's own rate" {
 }
 
 test "names the lines that would meet, and the pause that parts them" {
-  expect report_for("start 0 0\nwalk 200 0\nwalk 200 100\nwait 9\nwalk 100 100\nwalk 100 -100")
-    == """
-      Loop: 50 frames (2.00 s), as asked
-      Journey: 160 frames (6.40 s), with up to 4 copies at once
-      In 50 frames, with no pauses:
-        line 6 would meet line 2, near 100 16
-      Pauses:
-        line 4: 9 frames
-      """
+  expect report_for(crossroads_with_wait) == """
+    Loop: 50 frames (2.00 s), as asked
+    Journey: 160 frames (6.40 s), with up to 4 copies at once
+    In 50 frames, with no pauses:
+      line 6 would meet line 2, near 100 16
+    Pauses:
+      line 4: 9 frames
+    """
 }
 
 test "names each two lines that would meet just once, however many copies are on them" {
@@ -66,8 +66,6 @@ test "gives the beats in place of saying that the loop is as asked" {
     """
 }
 
-const crossroads = "start 0 0\nwalk 200 0\nwalk 200 100\nwalk 100 100\nwalk 100 -100"
-
 test "with a beat, the troubles are still those of the loop that she asked for" {
   expect report_for("beat 12\n{crossroads}") == """
     Loop: 60 frames (2.40 s), 5 beats of 12 frames
@@ -101,12 +99,12 @@ test "gives the beats even if the loop didn't need rounding" {
 }
 
 test "ends by saying that trimming was stopped, which is never so of her own waits alone" {
-  (wait, ending) = each(
-    ("", "Pauses:\n  line 6, near 100 32: 9 frames\nSome pauses may be needless"),
-    ("wait 9\n", "Pauses:\n  line 5: 9 frames"),
+  (road, ending) = each(
+    (crossroads, "Pauses:\n  line 6, near 100 32: 9 frames\nSome pauses may be needless"),
+    (crossroads_with_wait, "Pauses:\n  line 5: 9 frames"),
   )
 
-  laid_out = fold_route("autowait 30\n{crossroads.replace("walk 100 100", "{wait}walk 100 100")}").0
+  laid_out = fold_route("autowait 30\n{road}").0
   animation = fold.fold(laid_out.track, 50, laid_out.automatic_waits, trim_work: 0)
   expect describe(laid_out, animation).ends_with(ending)
 }
