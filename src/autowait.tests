@@ -1,7 +1,7 @@
 import random
 import ./geometry { Length, Point }
+import ./helpers { layout_of }
 import ./layout
-import ./route
 import ./samples { crossroads, crossroads_with, scribble }
 
 // A slow model of README.md's rule for a crossing. It looks along the journey each way from a spot.
@@ -63,7 +63,7 @@ test "a crossing is less than 1.25 travelers off, with at least 2 from the spot 
 }
 
 fn crossing_count(steps: Str) -> Int {
-  mark_crossings(layout.lay_out(route.parse("start 0 0\n{steps}")).track).count(mark => mark)
+  mark_crossings(layout_of("start 0 0\n{steps}").track).count(mark => mark)
 }
 
 test "a corner or a wide turn is no crossing, but a road that doubles back is" {
@@ -74,7 +74,7 @@ test "a corner or a wide turn is no crossing, but a road that doubles back is" {
 
 // Each automatic wait's position in pixels, and its limit.
 fn waits_in(text: Str) -> List<(Int, Int, Int)> {
-  laid_out = layout.lay_out(route.parse(text))
+  laid_out = layout_of(text)
   laid_out.automatic_waits.map(wait => {
     point = laid_out.track.points[wait.place]
     (point.x / 10, point.y / 10, Int(wait.longest))
@@ -157,7 +157,7 @@ test "the waits are those of a slow model" {
   var waits = 0, with_machines = 0
   for seed in 0..1500 {
     text = scribble(u64(seed))
-    laid_out = layout.lay_out(route.parse(text)) catch _ { continue }
+    laid_out = layout_of(text) catch _ { continue }
     expect (text, laid_out.automatic_waits) == (text, model_waits(text, laid_out))
     waits += laid_out.automatic_waits.size
     if laid_out.doors.size + laid_out.track.holds.size > 0 {

@@ -1,5 +1,5 @@
 import vectors { vec2 }
-import ./helpers { fold_route }
+import ./helpers { fold_route, mistake_in }
 
 test "each copy turns the rotor forward by a third" {
   (laid_out, animation) = fold_route("start 0 0\nturnstile 100 0")
@@ -33,4 +33,17 @@ test "no arm ever cuts through a copy, even in the shortest loop" {
 test "the loop is lengthened only while a copy could touch an arm" {
   // That's within 34.5 pixels of the middle, which takes in 25 places that are 2.8 pixels apart.
   expect fold_route("loop 1\nstart 0 0\nturnstile 140 0").1.loop_frames == 25
+}
+
+test "refuses a turnstile with too little road, or with the route through its rotor" {
+  expect mistake_in("start 0 0\nturnstile 71 0") == "2: a turnstile needs 72 pixels of road"
+  expect mistake_in("start 0 0\nturnstile 72 0\nwalk 72 40\nwalk 0 40") == "no mistake"
+  expect mistake_in("start 0 0\nturnstile 72 0\nwalk 72 -40\nwalk 0 -40")
+    == "2: another part of the route runs through this turnstile"
+}
+
+test "refuses a route that turns back through a turnstile, however small" {
+  size = each(1, 2, 24)
+  expect mistake_in("start 0 0\nturnstile {3 * size} 0\nwalk 0 0\nsize {size}\nspeed 5")
+    == "2: another part of the route runs through this turnstile"
 }

@@ -1,6 +1,7 @@
 // Generated routes, each of which has to be drawn by the rules or refused.
 import server/scenarios
 import ../fold
+import ../helpers { layout_of }
 import ../layout
 import ../picture
 import ../reel { Reel }
@@ -73,7 +74,7 @@ test "any route is drawn, or is refused with a message" (extreme: Extreme, moves
     }
   }
 
-  laid_out = layout.lay_out(route.parse(text)) catch e {
+  laid_out = layout_of(text) catch e {
     expect e.line is not none
     return
   }
@@ -83,7 +84,7 @@ test "any route is drawn, or is refused with a message" (extreme: Extreme, moves
 
 test "a bend that swings out for most of an hour is drawn in good time" {
   text = "{each("size 100000", "loop 1")}\nstart 0 0\nwalk 1 150\nbend 0 -150"
-  laid_out = layout.lay_out(route.parse(text))
+  laid_out = layout_of(text)
   expect laid_out.track.points.size > 70_000
   check_still(laid_out)
 }
