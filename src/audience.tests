@@ -3,7 +3,7 @@
 import vectors { Vec2, vec2 }
 import ./geometry { Point }
 import ./player { Film, Shape, Sprite }
-import ./route { Route, Way }
+import ./route { Route, Step, Way }
 
 // Allows for floating point alone.
 const epsilon = 0.000001
@@ -59,6 +59,25 @@ pub fn Show.journey(self) -> List<Vec2<F64>> {
   figures[..seen].filter_map(figure => figure?.center)
 }
 
+// One of the route's steps, with the indexes of the spots where it begins and ends. A wait begins
+// and ends on one spot.
+data MatchedStep { step: Step, first: Size, last: Size }
+
+// Finds each step's point in turn among the spots that a copy was seen at.
+fn Show.match_steps(self, spots: [Vec2<F64>]) -> List<MatchedStep> {
+  var matched = List<MatchedStep>(), last: Size = 0
+  for step in @route.steps {
+    first = last
+    if step.action is :go(_, to) {
+      last += spots[first..].find(spot(in_pixels(to))) else panic("it's missed")
+    }
+
+    matched.push(MatchedStep { step, first, last })
+  }
+
+  matched
+}
+
 // A copy goes along the whole road with no jump at the seam, passes each step's point in turn, and
 // pauses only as the route allows. The loop plays at the route's rate.
 pub fn Show.check_journey(self) {
@@ -74,20 +93,20 @@ pub fn Show.check_journey(self) {
   expect spots == unpaused.map(stay => spot(stay[0]))
   expect spots[0] == spot(in_pixels(@route.start))
 
-  var longest = List.filled(stays.size, 0), reached = 0
-  for step in @route.steps {
+  matched = @match_steps(spots)
+  expect matched.last()?.last == stays.size - 1
+
+  var longest = List.filled(stays.size, 0)
+  for MatchedStep { step, first, last } in matched {
     match step.action {
-      :wait(frames) => longest[reached] = frames
-      :go(_, to) => {
-        left = reached
-        reached += spots[reached..].find(spot(in_pixels(to))) else panic("it's missed")
+      :wait(frames) => longest[last] = frames
+      :go(_, _) => {
         covering = @route.autowaits.last_where(autowait => autowait.line < step.line)
-        for index in left + 1..=reached { longest[index] = covering?.longest else 0 }
+        for index in first + 1..=last { longest[index] = covering?.longest else 0 }
       }
     }
   }
 
-  expect reached == stays.size - 1
   for index, stay in stays {
     expect 0 <= stay.size - unpaused[index].size <= longest[index]
   }
@@ -109,14 +128,9 @@ pub fn Show.check_capture(self) {
 fn Show.spots_to_mark(self) -> List<Vec2<F64>> {
   stays = @journey().chunks_by(spot)
   spots = stays.map(stay => spot(stay[0]))
-  var own = List<Size>(), reached: Size = 0
-  for step in @route.steps {
-    match step.action {
-      :wait(_) => own.push(reached)
-      :go(_, to) => reached += spots[reached..].find(spot(in_pixels(to))) else panic("it's missed")
-    }
-  }
-
+  own = @match_steps(spots)
+    .filter(matched => matched.step.action is :wait(_))
+    .map(wait => wait.last)
   var marked = List<Vec2<F64>>()
   for index, unpaused in @film.road.chunks_by(spot) {
     if own.has(index) or stays[index].size > unpaused.size { marked.push(spots[index]) }
@@ -137,19 +151,16 @@ data Machine {
 
 fn Show.machines(self, way: Way, class: Str) -> List<Machine> {
   sprites = @film.sprites_of(class)
-  spots = @journey().map(spot)
-  var machines = List<Machine>(), from = in_pixels(@route.start), entered: Size = 0
-  for step in @route.steps {
+  var machines = List<Machine>(), from = in_pixels(@route.start)
+  for MatchedStep { step, first: entered, last: left } in @match_steps(@journey().map(spot)) {
     :go(step_way, point) = step.action else continue
     to = in_pixels(point)
-    left = entered + (spots[entered..].find(spot(to)) else panic("it's missed"))
     if step_way == way {
       sprite = sprites[machines.size]
       machines.push(Machine { from, to, entered, left, diameter: @diameter(), sprite })
     }
 
     from = to
-    entered = left
   }
 
   expect machines.size == sprites.size
