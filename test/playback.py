@@ -1,7 +1,9 @@
 #!/usr/bin/env python3
 # Plays the built program's SVGs frame by frame, from nothing but their XML, at their real size.
-import itertools, math, os, pathlib, resource, subprocess
+import itertools, math, pathlib
 from xml.etree import ElementTree
+from routes import weave_with_waits
+from runner import draw
 
 SVG = "{http://www.w3.org/2000/svg}"
 
@@ -23,11 +25,9 @@ def positions(group, frames):
     return [point(text) for text in values(group, first, frames)]
 
 
-def play(route, frames, diameter, lifts):
-    """Checks a route's picture, and returns the length of its journey in frames."""
-    done = subprocess.run([os.environ["PROGRAM"], "-"], input=route.encode(), capture_output=True)
-    assert done.returncode == 0, done.stderr
-    root = ElementTree.fromstring(done.stdout)
+def play(drawing, frames, diameter, lifts):
+    """Checks a picture, and returns the length of its journey in frames."""
+    root = ElementTree.fromstring(drawing.svg)
 
     # Everything that moves shares one loop, at 25 frames a second.
     for animation in root.iterfind(".//*[@values]"):
@@ -65,46 +65,20 @@ def play(route, frames, diameter, lifts):
     return len(journey)
 
 
-def weave(size):
-    """Returns a route that runs along `size` rows and then across them, with waits between."""
-    end = 100 * (size - 1) + 80
-    steps = ["start -80 0"]
-    for is_across in (False, True):
-        for row in range(size):
-            at = lambda along, row=row: f"{row * 100} {along}" if is_across else f"{along} {row * 100}"
-            is_forward = (row % 2 == 0) != is_across
-            stops = range(-50, end - 100, 100) if is_forward else range(end - 30, 0, -100)
-            steps += [f"walk {at(stop)}\nwait 30" for stop in stops]
-            last = end if is_forward else -80
-            steps.append(f"walk {at(last)}")
-            if row < size - 1:
-                steps.append(f"bend {at(last, row + 1)}")
-        if not is_across:
-            steps += [f"walk -80 {end}", f"walk 0 {end}"]
-    return "\n".join(steps)
-
-
-commute = pathlib.Path(__file__).resolve().parent.parent / "examples" / "commute.route"
-assert play(commute.read_text(), frames=50, diameter=28, lifts=2) == 1536
-
-# Ten minutes and 256 crossings still fit in two seconds.
-assert play(weave(16), frames=50, diameter=24, lifts=0) > 14_000
-
-
 def with_autowait(route):
     """Returns the route with one `autowait` in place of all its waits."""
     return "\n".join(["autowait 30"] + [line for line in route.split("\n") if line != "wait 30"])
 
 
-def seconds_used():
-    usage = resource.getrusage(resource.RUSAGE_CHILDREN)
-    return usage.ru_utime + usage.ru_stime
+commute = (pathlib.Path(__file__).resolve().parent.parent / "examples" / "commute.route").read_text()
+for route in [commute, with_autowait(commute)]:
+    assert play(draw(route), frames=50, diameter=28, lifts=2) == 1536
 
-
-assert play(with_autowait(commute.read_text()), frames=50, diameter=28, lifts=2) == 1536
-assert play(with_autowait(weave(16)), frames=50, diameter=24, lifts=0) > 14_000
+# Ten minutes and 256 crossings still fit in two seconds.
+for route in [weave_with_waits(16), with_autowait(weave_with_waits(16))]:
+    assert play(draw(route), frames=50, diameter=24, lifts=0) > 14_000
 
 # Two minutes and 64 crossings take under a second.
-before = seconds_used()
-assert play(with_autowait(weave(8)), frames=50, diameter=24, lifts=0) > 3_000
-assert seconds_used() - before < 1
+drawing = draw(with_autowait(weave_with_waits(8)))
+assert play(drawing, frames=50, diameter=24, lifts=0) > 3_000
+assert drawing.seconds < 1
