@@ -180,6 +180,10 @@ pub fn fold_layout(layout: Layout) -> Animation {
     layout.settings.beat_frames(),
   )
 
+  claim result.track == layout.track
+    or result.may_pause_needlessly
+    or has_none_to_spare(result.track, result.loop_frames, result.pauses)
+
   settings = layout.settings
   fold(layout.track, settings.loop_frames, layout.automatic_waits, settings.beat_frames())
 }
